@@ -97,7 +97,7 @@ pub fn Wall.pry(edit self, slot: Slot) -> Tile {
 
 // Sets the tile in the gap that's nearest the window, and returns that slot.
 pub fn Wall.cement(edit self, tile: Tile) -> Slot {
-  require @has_room()
+  proved require @has_room()
   claim (old @slots)[result] is none
   claim every nearer in 0..result { (old @slots)[nearer] is not none }
   claim @slots == (old @slots).with_item_at(result, tile)

@@ -1,0 +1,64 @@
+// Everywhere that a tile can be. Only this module moves tiles, and it has no say in why they move.
+import ./cast { Resident }
+import ./line { Line, Note, Way }
+import ./rigging { Loop }
+import ./wall { Slot, Tile, Wall }
+
+pub type Courtyard { pub readonly walls: List<Wall>, pub readonly lines: List<Line> }
+  claim @walls.size == Resident.all.size and @lines.size == Loop.all.size
+  // No tile is ever made, destroyed or copied.
+  claim every method {
+    every tile: Tile { @copies(tile) == (old self).copies(tile) }
+  }
+
+pub spec fn Courtyard.copies(self, tile: Tile) -> Int {
+  @walls.sum(wall => wall.copies(tile)) + @lines.sum(line => line.copies(tile))
+}
+
+pub fn Courtyard.new() -> Courtyard {
+  Courtyard { walls: Resident.all.map(owner => Wall(owner)), lines: Loop.all.map(rig) }
+}
+
+fn rig(rope: Loop) -> Line {
+  var line = Line(rope.length())
+  for item in rigging.washing {
+    if item.on == rope { line.hang(item.peg(), :laundry(item.garment)) }
+  }
+
+  line
+}
+
+pub fn Courtyard.wall(self, owner: Resident) -> read Wall { @walls[Int(owner)] }
+
+pub fn Courtyard.line(self, rope: Loop) -> read Line { @lines[Int(rope)] }
+
+// Pries a tile from the sender's wall, and hangs it on a bare peg.
+pub fn Courtyard.send(edit self, from: Resident, slot: Slot, to: Resident, rope: Loop, peg: Int) {
+  claim @line(rope).pegs[peg] is :note(note)
+    and note.from == from
+    and note.to == to
+    and (old self).wall(from).slots[slot] == note.tile
+  claim @wall(from).slots[slot] is none
+
+  tile = @walls[Int(from)].pry(slot)
+  @lines[Int(rope)].hang(peg, :note(Note { tile, from, to }))
+}
+
+pub fn Courtyard.haul(edit self, rope: Loop, way: Way) { @lines[Int(rope)].haul(way) }
+
+// Takes the note off a peg, and cements its tile in the receiver's wall.
+pub fn Courtyard.receive(edit self, receiver: Resident, rope: Loop, peg: Int) -> Note {
+  proved require @wall(receiver).has_room()
+  claim (old self).line(rope).pegs[peg] == :note(result)
+  claim is_cemented((old self).wall(receiver), @wall(receiver), result.tile)
+
+  note = @lines[Int(rope)].unpeg(peg)
+  _ = @walls[Int(receiver)].cement(note.tile)
+  note
+}
+
+// The wall is as it was, except that its first gap, the one nearest the window, now has the tile.
+pub spec fn is_cemented(was: Wall, now: Wall, tile: Tile) -> Bool {
+  was.slots.find_where(held => held is none) is some(gap)
+    and now.slots == was.slots.with_item_at(gap, tile)
+}

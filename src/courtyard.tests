@@ -1,0 +1,38 @@
+import ./line { Place }
+
+fn tiles_in(yard: Courtyard) -> List<Tile> {
+  var tiles = List<Tile>()
+  for wall in yard.walls { tiles.extend(wall.slots.filter_map(held => held)) }
+  for line in yard.lines {
+    for load in line.pegs {
+      if load is :note(note) { tiles.push(note.tile) }
+    }
+  }
+
+  tiles
+}
+
+test "a new courtyard has 3,840 different tiles, and its washing is in the sun" {
+  yard = Courtyard()
+  expect tiles_in(yard).size == 3840 and Set.of(tiles_in(yard)).size == 3840
+  for item in rigging.washing {
+    expect yard.line(item.on).pegs[item.peg()] == :laundry(item.garment)
+    expect yard.line(item.on).place(item.peg()).spot == item.sunny_spot
+  }
+}
+
+test "hauling Ada's note to Bruno takes his note for her to Cleo" {
+  var yard = Courtyard()
+  hers = yard.line(:attic).peg_at(Place { strand: :upper, spot: 0 })
+  his = yard.line(:attic).peg_at(Place { strand: :upper, spot: 16 })
+  yard.send(:ada, 40, :bruno, :attic, hers)
+  yard.send(:bruno, 41, :ada, :attic, his)
+  for _ in 0..16 { yard.haul(:attic, :out) }
+
+  expect yard.line(:attic).place(hers).spot == Loop.attic.spot_of(:bruno)
+  expect yard.line(:attic).place(his).spot == Loop.attic.spot_of(:cleo)
+  expect yard.receive(:cleo, :attic, his).to == :ada
+  expect yard.wall(:cleo).slots[0] == Tile { home: :bruno, first_slot: 41 }
+  expect yard.wall(:bruno).slots[41] is none
+  expect Set.of(tiles_in(yard)) == Set.of(tiles_in(Courtyard()))
+}
