@@ -22,6 +22,13 @@ pub table Resident | title: Str | house: House | storey: Storey | color: u32 | p
   milo             | "Milo"     | :east        | 5              | 0x14b8ad   | 0xff77ad
 }
 
+// The neighbor on the same storey of the other house. The table lists each such pair together.
+pub fn Resident.opposite(self) -> Resident {
+  claim result.storey == @storey and result.house != @house
+
+  Resident.all[Int(self) + if @house is :west { 1 } else { -1 }]
+}
+
 test "no two residents share a balcony or a color" {
   one = each(Resident.all)
   other = each(Resident.all)
