@@ -1,0 +1,89 @@
+// When a resident writes, to whom, on which loop, and with which tile.
+import random { Rng }
+import ./cast { Resident }
+import ./heart { Heart, Temperament, temperament_of }
+import ./rigging { Loop }
+import ./wall { Slot, Tile, Wall }
+
+// Nobody writes unprompted once their wall has this many gaps, though they still reply.
+const too_bare = 44
+
+// Someone who is this fond of the person they write to may send a piece of their pink heart.
+const ardent = 900
+
+// The chance, each tick, of writing to a sweetheart without being written to.
+table eagerness(temperament: Temperament) -> F64 {
+  :faithful(_)        => 0.004
+  :dreamer or :sleuth => 0.003
+  :flirt              => 0.01
+  :grandmother        => 0.0
+}
+
+// The chance, each tick, of getting round to a reply that's owed.
+table promptness(temperament: Temperament) -> F64 {
+  :faithful(_) => 0.02
+  :flirt       => 0.2
+  else         => 0.04
+}
+
+// Returns who the resident feels like writing to this tick. Replies always come first.
+pub fn addressee(heart: Heart, wall: Wall, edit rng: Rng) -> Resident? {
+  claim if result is some(to) and not heart.owed.is_empty() { to == heart.owed[0] }
+
+  temperament = temperament_of(heart.owner)
+  if heart.owed.first() is some(owed) {
+    return if rng.chance(promptness(temperament)) { owed } else { none }
+  }
+
+  if rng.chance(eagerness(temperament)) and wall.gaps() < too_bare {
+    heart.sweetheart
+  } else {
+    none
+  }
+}
+
+// A loop, and the spots on it where a note is pegged and where it's meant to stop.
+pub data Route { on: Loop, from_spot: Int, to_spot: Int }
+
+// If no loop joins the two, the note is sent to the balcony nearest its addressee, in hope.
+pub fn route(from: Resident, to: Resident) -> Route {
+  var routes = List<(Int, Route)>()
+  for rope in Loop.all {
+    from_spot = rope.spot_of(from) else continue
+    for stop, neighbor in rope.stops() {
+      if neighbor == from { continue }
+      miss = 2 * (neighbor.storey - to.storey).abs() + Int(neighbor.house != to.house)
+      routes.push((miss, Route { on: rope, from_spot, to_spot: stop * rigging.span }))
+    }
+  }
+
+  (_, best) = routes.min_by(((miss, _)) => miss) else panic("everyone is on a loop")
+  best
+}
+
+// A writer parts with the tile that has the lowest reluctance.
+fn reluctance(writer: Resident, tile: Tile, is_ardent: Bool) -> Int {
+  is_own = tile.home == writer
+  match temperament_of(writer) {
+    // She passes on other people's colors before her own, but she's fond of pink.
+    :grandmother => if tile.is_pink() { 2 } else { Int(is_own) }
+    _ if tile.is_pink() => if is_ardent { 0 } else { 3 }
+    :faithful(partner) => if tile.home == partner { 4 } else { 1 }
+    :dreamer | :sleuth | :flirt => if is_own { 1 } else { 2 }
+  }
+}
+
+// Returns the slot to pry for a note to `to`, or none if the wall is bare. Most people work outward
+// from the window, a little untidily, and the flirt grabs from anywhere.
+pub fn choose_slot(heart: Heart, wall: Wall, to: Resident, edit rng: Rng) -> Slot? {
+  is_ardent = heart.fondness_for(to) >= ardent and rng.chance(0.3)
+  untidiness = if temperament_of(heart.owner) is :flirt { 100 * wall.slots.size } else { 40 }
+
+  var choices = List<(Int, Int, Slot)>()
+  for slot, held in wall.slots {
+    tile = held else continue
+    choices.push((reluctance(heart.owner, tile, is_ardent), slot + rng.below(untidiness), slot))
+  }
+
+  choices.min().map(((_, _, slot)) => slot)
+}

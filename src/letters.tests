@@ -1,0 +1,59 @@
+import ./heart { Clues }
+
+fn heart_courted(owner: Resident, by: Resident, tiles: Int) -> Heart {
+  var heart = Heart(owner)
+  for _ in 0..tiles {
+    _ = heart.receive(Clues { tile: Tile { home: by, first_slot: 30 }, hauler: by })
+  }
+
+  heart
+}
+
+fn addressees(heart: Heart) -> Set<Resident> {
+  var rng = random.new(1)
+  wall = Wall(heart.owner)
+  Set.of(List.filled_by(5000, _ => addressee(heart, wall, edit rng)).filter_map(to => to))
+}
+
+// Pries the whole wall, a note at a time, and returns the tiles in the order they went.
+fn tiles_in_order(heart: Heart, take wall: Wall, to: Resident) -> List<Tile> {
+  var rng = random.new(1), tiles = List<Tile>()
+  while choose_slot(heart, wall, to, edit rng) is some(slot) { tiles.push(wall.pry(slot)) }
+  tiles
+}
+
+test "only those with a sweetheart write first, and anyone replies" {
+  expect addressees(Heart(:ada)) == Set.of([Resident.bruno])
+  expect addressees(Heart(:cleo)).is_empty() and addressees(Heart(:nonna)).is_empty()
+  expect addressees(heart_courted(:nonna, :fede, 1)) == Set.of([Resident.fede])
+}
+
+test "a note is aimed at its addressee whenever a loop joins the two" {
+  from = each(Resident.all)
+  to = each(Resident.all)
+  found = route(from, to)
+  expect found.on.spot_of(from) == found.from_spot and found.to_spot != found.from_spot
+  if from != to and rigging.loops_of(from).any(rope => rope.stops().has(to)) {
+    expect found.on.spot_of(to) == found.to_spot
+  }
+}
+
+expect route(:ada, :milo).to_spot == Loop.attic.spot_of(:dario)
+
+test "pink is for someone you're very fond of" {
+  cool = tiles_in_order(heart_courted(:cleo, :ada, 1), Wall(:cleo), :ada)
+  warm = tiles_in_order(heart_courted(:cleo, :ada, 9), Wall(:cleo), :ada)
+  expect cool.size == 320 and cool[..293].all(tile => not tile.is_pink())
+  expect warm[..200].count(tile => tile.is_pink()) == 27
+}
+
+test "the faithful part with their partner's tile last, and the grandmother with her pink" {
+  var hers = Wall(:ada), nonnas = Wall(:nonna)
+  gift = Tile { home: :bruno, first_slot: 30 }
+  _ = hers.cement(gift)
+  _ = nonnas.cement(gift)
+  expect tiles_in_order(Heart(:ada), hers, :bruno).last() == gift
+
+  sent = tiles_in_order(heart_courted(:nonna, :fede, 20), nonnas, :fede)
+  expect sent[0] == gift and sent.last_items(27).all(tile => tile.is_pink())
+}
