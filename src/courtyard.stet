@@ -4,19 +4,32 @@ import ./line { Line, Note, Way }
 import ./rigging { Loop }
 import ./wall { Slot, Tile, Wall }
 
-pub type Courtyard { pub readonly walls: List<Wall>, pub readonly lines: List<Line> }
+pub type Bird = gray | speckled
+
+pub type Courtyard {
+  pub readonly walls: List<Wall>,
+  pub readonly lines: List<Line>,
+  pub readonly beaks: List<Note?>,
+}
   claim @walls.size == Resident.all.size and @lines.size == Loop.all.size
+  claim @beaks.size == Bird.all.size
   // No tile is ever made, destroyed or copied.
   claim every method {
     every tile: Tile { @copies(tile) == (old self).copies(tile) }
   }
 
 pub spec fn Courtyard.copies(self, tile: Tile) -> Int {
-  @walls.sum(wall => wall.copies(tile)) + @lines.sum(line => line.copies(tile))
+  @walls.sum(wall => wall.copies(tile))
+    + @lines.sum(line => line.copies(tile))
+    + @beaks.count(held => held is some(note) and note.tile == tile)
 }
 
 pub fn Courtyard.new() -> Courtyard {
-  Courtyard { walls: Resident.all.map(owner => Wall(owner)), lines: Loop.all.map(rig) }
+  Courtyard {
+    walls: Resident.all.map(owner => Wall(owner)),
+    lines: Loop.all.map(rig),
+    beaks: List.filled(Bird.all.size, none),
+  }
 }
 
 fn rig(rope: Loop) -> Line {
@@ -46,13 +59,34 @@ pub fn Courtyard.send(edit self, from: Resident, slot: Slot, to: Resident, rope:
 
 pub fn Courtyard.haul(edit self, rope: Loop, way: Way) { @lines[Int(rope)].haul(way) }
 
-// Takes the note off a peg, and cements its tile in the receiver's wall.
-pub fn Courtyard.receive(edit self, receiver: Resident, rope: Loop, peg: Int) -> Note {
+// Moves a note from its peg to a pigeon's empty beak.
+pub fn Courtyard.snatch(edit self, bird: Bird, rope: Loop, peg: Int) {
+  require @beaks[Int(bird)] is none
+
+  @beaks[Int(bird)] = @lines[Int(rope)].unpeg(peg)
+}
+
+// Where a note can be while it's on its way.
+pub type Carrier = peg(on: Loop, peg: Int) | beak(Bird)
+
+pub fn Courtyard.note_on(self, carrier: Carrier) -> Note? {
+  match carrier {
+    :peg(rope, peg) => if @line(rope).pegs[peg] is :note(note) { note } else { none }
+    :beak(bird) => @beaks[Int(bird)]
+  }
+}
+
+// Takes a note, and cements its tile in the receiver's wall.
+pub fn Courtyard.receive(edit self, receiver: Resident, carrier: Carrier) -> Note {
   proved require @wall(receiver).has_room()
-  claim (old self).line(rope).pegs[peg] == :note(result)
+  claim (old self).note_on(carrier) == result and @note_on(carrier) is none
   claim is_cemented((old self).wall(receiver), @wall(receiver), result.tile)
 
-  note = @lines[Int(rope)].unpeg(peg)
+  note = match carrier {
+    :peg(rope, peg) => @lines[Int(rope)].unpeg(peg)
+    :beak(bird) => @beaks[Int(bird)].take() else panic("the pigeon has a note")
+  }
+
   _ = @walls[Int(receiver)].cement(note.tile)
   note
 }

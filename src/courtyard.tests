@@ -9,7 +9,7 @@ fn tiles_in(yard: Courtyard) -> List<Tile> {
     }
   }
 
-  tiles
+  tiles + yard.beaks.filter_map(held => held?.tile)
 }
 
 test "a new courtyard has 3,840 different tiles, and its washing is in the sun" {
@@ -31,8 +31,17 @@ test "hauling Ada's note to Bruno takes his note for her to Cleo" {
 
   expect yard.line(:attic).place(hers).spot == Loop.attic.spot_of(:bruno)
   expect yard.line(:attic).place(his).spot == Loop.attic.spot_of(:cleo)
-  expect yard.receive(:cleo, :attic, his).to == :ada
+  expect yard.receive(:cleo, :peg(:attic, his)).to == :ada
   expect yard.wall(:cleo).slots[0] == Tile { home: :bruno, first_slot: 41 }
   expect yard.wall(:bruno).slots[41] is none
   expect Set.of(tiles_in(yard)) == Set.of(tiles_in(Courtyard()))
+}
+
+test "a pigeon can carry a note to a balcony that the loop doesn't serve" {
+  var yard = Courtyard()
+  yard.send(:ada, 40, :bruno, :attic, 0)
+  yard.snatch(:gray, :attic, 0)
+  expect yard.note_on(:peg(:attic, 0)) is none and tiles_in(yard).size == 3840
+  expect yard.receive(:milo, :beak(:gray)).from == :ada
+  expect yard.wall(:milo).slots[0] == Tile { home: :ada, first_slot: 40 }
 }

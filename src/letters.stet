@@ -11,22 +11,24 @@ const too_bare = 44
 // Someone who is this fond of the person they write to may send a piece of their pink heart.
 const ardent = 900
 
-// The chance, each tick, of writing to a sweetheart without being written to.
+// The chance, each tick, of writing without being written to.
 table eagerness(temperament: Temperament) -> F64 {
   :faithful(_)        => 0.004
   :dreamer or :sleuth => 0.003
-  :flirt              => 0.01
+  :flirt              => 0.003
   :grandmother        => 0.0
 }
 
 // The chance, each tick, of getting round to a reply that's owed.
 table promptness(temperament: Temperament) -> F64 {
-  :faithful(_) => 0.02
-  :flirt       => 0.2
-  else         => 0.04
+  :faithful(_)        => 0.02
+  :flirt              => 0.035
+  :grandmother        => 0.04
+  :dreamer or :sleuth => 0.014
 }
 
-// Returns who the resident feels like writing to this tick. Replies always come first.
+// Returns who the resident feels like writing to this tick. Replies always come first. After
+// those, the flirt writes to anyone, and the others only to a sweetheart.
 pub fn addressee(heart: Heart, wall: Wall, edit rng: Rng) -> Resident? {
   claim if result is some(to) and not heart.owed.is_empty() { to == heart.owed[0] }
 
@@ -35,10 +37,11 @@ pub fn addressee(heart: Heart, wall: Wall, edit rng: Rng) -> Resident? {
     return if rng.chance(promptness(temperament)) { owed } else { none }
   }
 
-  if rng.chance(eagerness(temperament)) and wall.gaps() < too_bare {
-    heart.sweetheart
+  if not rng.chance(eagerness(temperament)) or wall.gaps() >= too_bare { return none }
+  if temperament is :flirt {
+    rng.choice(rigging.neighbors_of(heart.owner))
   } else {
-    none
+    heart.sweetheart
   }
 }
 
@@ -61,6 +64,13 @@ pub fn route(from: Resident, to: Resident) -> Route {
   best
 }
 
+// The faithful leave other people's tiles on the line, unless their own wall needs patching.
+// Everyone else takes whatever comes.
+pub fn would_take(receiver: Resident, wall: Wall, tile: Tile) -> Bool {
+  :faithful(partner) = temperament_of(receiver) else return true
+  tile.home == partner or tile.home == receiver or wall.gaps() >= too_bare
+}
+
 // A writer parts with the tile that has the lowest reluctance.
 fn reluctance(writer: Resident, tile: Tile, is_ardent: Bool) -> Int {
   is_own = tile.home == writer
@@ -68,7 +78,7 @@ fn reluctance(writer: Resident, tile: Tile, is_ardent: Bool) -> Int {
     // She passes on other people's colors before her own, but she's fond of pink.
     :grandmother => if tile.is_pink() { 2 } else { Int(is_own) }
     _ if tile.is_pink() => if is_ardent { 0 } else { 3 }
-    :faithful(partner) => if tile.home == partner { 4 } else { 1 }
+    :faithful(partner) => if is_own { 1 } else if tile.home == partner { 4 } else { 2 }
     :dreamer | :sleuth | :flirt => if is_own { 1 } else { 2 }
   }
 }
@@ -76,7 +86,7 @@ fn reluctance(writer: Resident, tile: Tile, is_ardent: Bool) -> Int {
 // Returns the slot to pry for a note to `to`, or none if the wall is bare. Most people work outward
 // from the window, a little untidily, and the flirt grabs from anywhere.
 pub fn choose_slot(heart: Heart, wall: Wall, to: Resident, edit rng: Rng) -> Slot? {
-  is_ardent = heart.fondness_for(to) >= ardent and rng.chance(0.3)
+  is_ardent = heart.fondness_for(to) >= ardent and rng.chance(0.25)
   untidiness = if temperament_of(heart.owner) is :flirt { 100 * wall.slots.size } else { 40 }
 
   var choices = List<(Int, Int, Slot)>()

@@ -1,10 +1,14 @@
 // Love Notes and Laundry: neighbors send each other tiles on shared pulley lines.
-import ./cast { Resident }
-import ./wall { Wall }
+import ./summer { Summer }
 
 fn main() -> u8 {
-  for resident in Resident.all {
-    Console.print("{resident.title} has {Wall(resident).count(_ => true)} tiles.")
+  var season = Summer(1)
+  for _ in 0..60 * summer.ticks_per_day {
+    for delivery in season.step() {
+      if delivery.is_new_love {
+        Console.print("{delivery.receiver.title} falls for {delivery.supposed.title}.")
+      }
+    }
   }
 
   0

@@ -28,6 +28,12 @@ pub fn loops_of(resident: Resident) -> List<Loop> {
   Loop.all.filter(rope => rope.stops().has(resident))
 }
 
+// Everyone who shares a loop with the resident.
+pub fn neighbors_of(resident: Resident) -> List<Resident> {
+  loops = loops_of(resident)
+  Resident.all.filter(other => other != resident and loops.any(rope => rope.stops().has(other)))
+}
+
 // A garment stays on its peg all summer. `sunny_spot` is where its owner likes it to hang.
 pub data Washing { garment: Garment, on: Loop, sunny_spot: Int }
 

@@ -1,0 +1,54 @@
+// Where the pigeons go. They like pink, and the grandmother puts out crumbs.
+import random { Rng }
+import ./cast { House, Resident }
+import ./courtyard { Bird, Courtyard }
+import ./rigging { Loop }
+
+pub type Perch = roof(House) | peg(on: Loop, peg: Int) | balcony(Resident)
+
+// Every flight takes this long. One that starts and ends at the same perch is a rest.
+pub const flight_ticks = 16
+
+pub data Flight { from: Perch, to: Perch, elapsed: Int }
+
+fn roost(bird: Bird) -> Perch {
+  :roof(if bird is :gray { :west } else { :east })
+}
+
+pub fn Flight.roosting(bird: Bird) -> Flight {
+  Flight { from: roost(bird), to: roost(bird), elapsed: 0 }
+}
+
+// Chooses where a pigeon that has just landed goes next.
+pub fn next_perch(yard: Courtyard, bird: Bird, edit rng: Rng) -> Perch {
+  if yard.note_on(:beak(bird)) is some(note) {
+    if note.tile.is_pink() and rng.chance(0.8) { return :balcony(:nonna) }
+    others = Resident.all.filter(resident => resident != note.from)
+    return :balcony(others[rng.below(others.size)])
+  }
+
+  for rope in Loop.all {
+    for peg, load in yard.line(rope).pegs {
+      :note(note) = load else continue
+      if rng.chance(if note.tile.is_pink() { 0.12 } else { 0.004 }) { return :peg(rope, peg) }
+    }
+  }
+
+  roost(bird)
+}
+
+test "with nothing on the lines, a pigeon stays on its roof" (seed: Int, bird: Bird) {
+  var rng = random.new(seed)
+  expect next_perch(Courtyard(), bird, edit rng) == roost(bird)
+}
+
+test "a pigeon goes for a note's peg, and takes the note to anyone but its sender" {
+  var yard = Courtyard(), rng = random.new(1)
+  yard.send(:ada, 40, :bruno, :attic, 3)
+  raids = Set.of(List.filled_by(2000, _ => next_perch(yard, :gray, edit rng)))
+  expect raids == Set.of([roost(:gray), :peg(:attic, 3)])
+
+  yard.snatch(:gray, :attic, 3)
+  drops = Set.of(List.filled_by(2000, _ => next_perch(yard, :gray, edit rng)))
+  expect drops.size == 11 and drops.all(perch => perch is :balcony(who) and who != :ada)
+}

@@ -1,0 +1,253 @@
+// The simulation: residents peg notes, take turns to haul, and take in whatever stops near them.
+import random { Rng }
+import ./cast { Resident }
+import ./courtyard { Bird, Carrier, Courtyard }
+import ./heart { Clues, Heart, Temperament, temperament_of }
+import ./letters
+import ./line { Line, Note, Place, Strand }
+import ./pigeon { Flight }
+import ./rigging { Loop }
+import ./wall { Tile }
+
+// In one tick, a loop moves by at most one spot.
+pub const ticks_per_day = 300
+
+// How long a loop stands still after each haul.
+const pause_ticks = 2
+
+// Nobody has more than this many turns booked on one loop.
+const most_turns = 4
+
+// Laundry that's within this many spots of a note seems to have come with it.
+const washing_nearby = 5
+
+// How many spots from their balcony a resident will stretch for a tile.
+table reach(temperament: Temperament) -> Int {
+  :faithful(_)           => 0
+  :dreamer or :sleuth    => 2
+  :flirt or :grandmother => 3
+}
+
+// The most ticks that someone may need to find the courage to haul a note that they've pegged.
+// Meanwhile it goes wherever other people drag it.
+table shyness(temperament: Temperament) -> Int {
+  :faithful(_)                        => 12
+  :flirt                              => 60
+  :dreamer or :sleuth or :grandmother => 240
+}
+
+// A turn at the rope, in which `who` hauls until the peg is at the spot.
+data Turn { who: Resident, peg: Int, spot: Int, not_before: Int }
+
+// Who has one loop, and who is waiting for it.
+type Queue { hauling: Turn? = none, waiting: List<Turn> = [], pause: Int = 0 }
+
+// `is_new_love` says that this was the tile that made the receiver fall for `supposed`.
+pub data Delivery {
+  note: Note,
+  receiver: Resident,
+  supposed: Resident,
+  by_pigeon: Bool,
+  is_new_love: Bool,
+}
+
+pub type Summer {
+  pub readonly yard: Courtyard,
+  pub readonly hearts: List<Heart>,
+  pub readonly flights: List<Flight>,
+  pub readonly tick: Int,
+  queues: List<Queue>,
+  rng: Rng,
+}
+  claim every method {
+    every tile: Tile { @yard.copies(tile) == (old @yard).copies(tile) }
+  }
+
+pub fn Summer.new(seed: Int) -> Summer {
+  Summer {
+    yard: Courtyard(),
+    hearts: Resident.all.map(owner => Heart(owner)),
+    flights: Bird.all.map(bird => Flight.roosting(bird)),
+    tick: 0,
+    queues: Loop.all.map(_ => Queue {}),
+    rng: random.new(seed),
+  }
+}
+
+pub fn Summer.heart(self, owner: Resident) -> read Heart { @hearts[Int(owner)] }
+
+// Who has their hands on the loop.
+pub fn Summer.hauler(self, rope: Loop) -> Resident? { @queues[Int(rope)].hauling?.who }
+
+// Runs one tick, and returns what was delivered in it.
+pub fn Summer.step(edit self) -> List<Delivery> {
+  var deliveries = List<Delivery>()
+  for bird in Bird.all {
+    if @fly(bird) is some(delivery) { deliveries.push(delivery) }
+  }
+
+  for rope in Loop.all { deliveries.append(@work(rope)) }
+  for writer in Resident.all { @consider_writing(writer) }
+  for item in rigging.washing { @consider_washing(item) }
+
+  @tick += 1
+  if @tick % ticks_per_day == 0 {
+    for edit heart in @hearts { heart.sleep() }
+  }
+
+  deliveries
+}
+
+fn Summer.consider_writing(edit self, writer: Resident) {
+  to = letters.addressee(@hearts[Int(writer)], @yard.walls[Int(writer)], edit @rng) else return
+  route = letters.route(writer, to)
+  if @queues[Int(route.on)].waiting.count(turn => turn.who == writer) >= most_turns { return }
+  peg = bare_peg_at(@yard.line(route.on), route.from_spot) else return
+  slot =
+    letters.choose_slot(@hearts[Int(writer)], @yard.walls[Int(writer)], to, edit @rng) else return
+
+  @yard.send(writer, slot, to, route.on, peg)
+  not_before = @tick + @rng.below(shyness(temperament_of(writer)))
+  @queues[Int(route.on)].waiting.push(Turn { who: writer, peg, spot: route.to_spot, not_before })
+  if not @heart(writer).owed.is_empty() { @hearts[Int(writer)].replied() }
+}
+
+fn bare_peg_at(line: Line, spot: Int) -> Int? {
+  Strand.all
+    .map(strand => line.peg_at(Place { strand, spot }))
+    .first_where(peg => line.pegs[peg] is :bare)
+}
+
+// Now and then, someone notices that their washing has been dragged out of the sun.
+fn Summer.consider_washing(edit self, item: rigging.Washing) {
+  if not @rng.chance(if item.garment is :sheet | :underpants { 0.01 } else { 0.002 }) { return }
+  if @yard.line(item.on).way_to(item.peg(), item.sunny_spot) is none { return }
+  turn = Turn { who: item.garment.owner, peg: item.peg(), spot: item.sunny_spot, not_before: 0 }
+  @queues[Int(item.on)].waiting.push_unique(turn)
+}
+
+fn Summer.work(edit self, rope: Loop) -> List<Delivery> {
+  edit queue = @queues[Int(rope)]
+  if queue.pause > 0 {
+    queue.pause -= 1
+    return []
+  }
+
+  if queue.hauling is none
+      and queue.waiting.find_where(turn => turn.not_before <= @tick) is some(at) {
+    queue.hauling = queue.waiting.remove(at)
+  }
+
+  turn = queue.hauling else return []
+  if @yard.line(rope).way_to(turn.peg, turn.spot) is some(way) {
+    @yard.haul(rope, way)
+    return []
+  }
+
+  queue.hauling = none
+  queue.pause = pause_ticks
+  @stop(rope, turn.who)
+}
+
+// When a loop stops, everyone on it takes in the notes within their reach, other than their own.
+fn Summer.stop(edit self, rope: Loop, hauler: Resident) -> List<Delivery> {
+  var deliveries = List<Delivery>()
+  for peg in 0..@yard.line(rope).pegs.size {
+    :note(note) = @yard.line(rope).pegs[peg] else continue
+    receiver = within_reach(rope, @yard.line(rope).place(peg).spot) else continue
+    wall = @yard.wall(receiver)
+    if receiver != note.from and wall.has_room() and letters.would_take(receiver, wall, note.tile) {
+      deliveries.push(@deliver(receiver, :peg(rope, peg), hauler))
+    }
+  }
+
+  deliveries
+}
+
+fn within_reach(rope: Loop, spot: Int) -> Resident? {
+  for stop, resident in rope.stops() {
+    if (spot - stop * rigging.span).abs() <= reach(temperament_of(resident)) { return resident }
+  }
+
+  none
+}
+
+// Moves a pigeon on. Where it lands, it snatches a note or drops one, and then takes off again.
+fn Summer.fly(edit self, bird: Bird) -> Delivery? {
+  @flights[Int(bird)].elapsed += 1
+  if @flights[Int(bird)].elapsed < pigeon.flight_ticks { return none }
+
+  perch = @flights[Int(bird)].to
+  has_note = @yard.note_on(:beak(bird)) is not none
+  var delivery: Delivery? = none
+  match perch {
+    :peg(rope, peg) if not has_note and @yard.note_on(:peg(rope, peg)) is not none => {
+      @yard.snatch(bird, rope, peg)
+      @queues[Int(rope)].forget(peg)
+    }
+    :balcony(receiver) if has_note and @yard.wall(receiver).has_room() => {
+      delivery = @deliver(receiver, :beak(bird), none)
+    }
+    else => {}
+  }
+
+  @flights[Int(bird)] = Flight {
+    from: perch,
+    to: pigeon.next_perch(@yard, bird, edit @rng),
+    elapsed: 0,
+  }
+
+  delivery
+}
+
+// Nobody hauls for a note that has gone.
+fn Queue.forget(edit self, peg: Int) {
+  @waiting.retain(turn => turn.peg != peg)
+  if @hauling?.peg == peg { @hauling = none }
+}
+
+fn Summer.deliver(edit self, receiver: Resident, carrier: Carrier, hauler: Resident?) -> Delivery {
+  proved require @yard.wall(receiver).has_room()
+  claim result.receiver == receiver and (old @yard).note_on(carrier) == result.note
+  claim courtyard.is_cemented((old @yard).wall(receiver), @yard.wall(receiver), result.note.tile)
+  claim is_taken_to_heart((old self).heart(receiver), @heart(receiver), result.supposed)
+
+  note = @yard.receive(receiver, carrier)
+  var clues = Clues { tile: note.tile, hauler }
+  if carrier is :peg(rope, peg) {
+    clues.washing_of = washing_near(@yard.line(rope), peg)
+    @queues[Int(rope)].forget(peg)
+  }
+
+  edit heart = @hearts[Int(receiver)]
+  was = heart.sweetheart
+  supposed = heart.receive(clues)
+  Delivery {
+    note,
+    receiver,
+    supposed,
+    by_pigeon: carrier is :beak(_),
+    is_new_love: heart.sweetheart != was,
+  }
+}
+
+spec fn is_taken_to_heart(was: Heart, now: Heart, sender: Resident) -> Bool {
+  sender != was.owner
+    and now.fondness[Int(sender)] > was.fondness[Int(sender)]
+    and now.owed == was.owed + [sender]
+}
+
+// Returns the owner of the laundry that's nearest the peg, if any is nearby.
+fn washing_near(line: Line, peg: Int) -> Resident? {
+  var owner: Resident? = none, nearest = washing_nearby + 1
+  for other, load in line.pegs {
+    :laundry(garment) = load else continue
+    distance = (line.place(other).spot - line.place(peg).spot).abs()
+    if distance < nearest {
+      owner = garment.owner
+      nearest = distance
+    }
+  }
+
+  owner
+}
