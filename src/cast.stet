@@ -29,6 +29,11 @@ pub fn Resident.opposite(self) -> Resident {
   Resident.all[Int(self) + if @house is :west { 1 } else { -1 }]
 }
 
+// A storey up or down is farther than straight across the courtyard.
+pub fn Resident.distance_to(self, other: Resident) -> Int {
+  2 * (@storey - other.storey).abs() + Int(@house != other.house)
+}
+
 test "no two residents share a balcony or a color" {
   one = each(Resident.all)
   other = each(Resident.all)

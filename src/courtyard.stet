@@ -76,6 +76,17 @@ pub fn Courtyard.note_on(self, carrier: Carrier) -> Note? {
   }
 }
 
+// Returns a peg or a beak that has a note, or none if every tile is in a wall.
+pub fn Courtyard.any_carrier(self) -> Carrier? {
+  claim if result is none {
+    every tile: Tile { @copies(tile) == @walls.sum(wall => wall.copies(tile)) }
+  }
+
+  if @beaks.find_where(held => held is not none) is some(at) { return :beak(Bird.all[at]) }
+  at = try @lines.find_where(line => line.pegs.any(load => load is :note(_)))
+  :peg(Loop.all[at], @lines[at].pegs.find_where(load => load is :note(_)) else never)
+}
+
 // Takes a note, and cements its tile in the receiver's wall.
 pub fn Courtyard.receive(edit self, receiver: Resident, carrier: Carrier) -> Note {
   proved require @wall(receiver).has_room()

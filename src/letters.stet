@@ -55,7 +55,7 @@ pub fn route(from: Resident, to: Resident) -> Route {
     from_spot = rope.spot_of(from) else continue
     for stop, neighbor in rope.stops() {
       if neighbor == from { continue }
-      miss = 2 * (neighbor.storey - to.storey).abs() + Int(neighbor.house != to.house)
+      miss = neighbor.distance_to(to)
       routes.push((miss, Route { on: rope, from_spot, to_spot: stop * rigging.span }))
     }
   }

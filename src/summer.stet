@@ -98,6 +98,41 @@ pub fn Summer.step(edit self) -> List<Delivery> {
   deliveries
 }
 
+// On the last evening the lines are cleared by hand, so that every tile is in a wall, and the
+// washing is hauled back into the sun. Returns those last deliveries.
+pub fn Summer.end(edit self) -> List<Delivery> {
+  claim every tile: Tile {
+    @yard.walls.sum(wall => wall.copies(tile)) == (old @yard).copies(tile)
+  }
+
+  var deliveries = List<Delivery>()
+  while @yard.any_carrier() is some(carrier) {
+    note = @yard.note_on(carrier) else panic("that carrier has a note")
+    receiver = @last_receiver(note)
+    deliveries.push(@deliver(receiver, carrier, none))
+  }
+
+  for item in rigging.washing {
+    while @yard.line(item.on).way_to(item.peg(), item.sunny_spot) is some(way) {
+      @yard.haul(item.on, way)
+    }
+  }
+
+  @queues = Loop.all.map(_ => Queue {})
+  @flights = Bird.all.map(bird => Flight.roosting(bird))
+  deliveries
+}
+
+// A last note goes to its addressee, or if their wall is full, to the nearest who has room.
+fn Summer.last_receiver(self, note: Note) -> Resident {
+  claim @yard.wall(result).has_room()
+
+  Resident.all
+      .filter(resident => @yard.wall(resident).has_room())
+      .min_by(resident => resident.distance_to(note.to))
+    else panic("the walls have more slots than there are tiles")
+}
+
 fn Summer.consider_writing(edit self, writer: Resident) {
   to = letters.addressee(@hearts[Int(writer)], @yard.walls[Int(writer)], edit @rng) else return
   route = letters.route(writer, to)

@@ -96,3 +96,40 @@ test "a pigeon's note is delivered with no hauler to blame" {
   expect summer.yard.wall(got.receiver).slots[0] == got.note.tile
   expect summer.queues[0].waiting.is_empty()  // Ada has nothing left to haul.
 }
+
+type Ticks = Int where 0 <= it <= 10 * ticks_per_day
+
+// The model is only a list of who has each tile.
+test "in the end, each tile is with the last person who received it" (seed: Int, ticks: Ticks) {
+  var summer = Summer(seed), holders = Map<Tile, Resident>()
+  for owner in Resident.all {
+    for tile in summer.yard.wall(owner).slots.filter_map(held => held) { holders[tile] = owner }
+  }
+
+  deliveries = List.filled_by(ticks, _ => summer.step()).flat_map(batch => batch) + summer.end()
+  for got in deliveries {
+    expect holders.get(got.note.tile) == got.note.from
+    holders[got.note.tile] = got.receiver
+  }
+
+  expect notes_out(summer).is_empty()
+  for owner in Resident.all {
+    for tile in summer.yard.wall(owner).slots.filter_map(held => held) {
+      expect holders.swap_remove(tile) == owner
+    }
+  }
+
+  expect holders.is_empty()
+}
+
+test "a last note for a full wall goes across the way" {
+  var summer = Summer(1)
+  for slot in 100..128 {
+    summer.yard.send(:ada, slot, :cleo, :attic, 0)
+    _ = summer.yard.receive(:cleo, :peg(:attic, 0))
+  }
+
+  summer.post(:ada, :cleo)
+  summer.post(:lupe, :milo)
+  expect summer.end().map(got => got.receiver) == [:dario, :milo]
+}
