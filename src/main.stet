@@ -1,15 +1,35 @@
 // Love Notes and Laundry: neighbors send each other tiles on shared pulley lines.
-import ./summer { Summer }
+import cli
+import io
+import ./film { Count, Film, Schedule }
+import ./picture
+
+// Simulates a summer of love notes in a mosaic courtyard, and saves it as PPM frames.
+data Options {
+  out: cli.File?,       // the folder for the frames (default: frames)
+  seed: Int = 1,        // each seed tells a different story
+  days: Count = 60,     // how long the summer lasts
+  from_day: Count = 1,  // the day of the first frame
+  frames: Count = 31,   // how many frames to save, evenly spaced, at 4 MB each
+} where from_day <= days, "--from-day is after the last day"
+
+Options is cli.Cli { out as "-o --out FOLDER" }
+
+fn run(options: Options) {
+  folder: Path = options.out?.path() else "frames"
+  schedule = Schedule { days: options.days, from_day: options.from_day, frames: options.frames }
+  io.make_folders(folder)
+
+  var movie = Film(options.seed, schedule)
+  for frame in 0..schedule.frames {
+    movie.wind_to(frame, (_, _) => {})
+    ppm = picture.paint(movie.season, movie.progress()).ppm()
+    io.save("{folder}/{schedule.file_name(frame)}", ppm, durable: false)
+  }
+}
 
 fn main() -> u8 {
-  var season = Summer(1)
-  for _ in 0..60 * summer.ticks_per_day {
-    for delivery in season.step() {
-      if delivery.is_new_love {
-        Console.print("{delivery.receiver.title} falls for {delivery.supposed.title}.")
-      }
-    }
-  }
-
+  options = cli.read<Options>("laundry") catch e { return cli.report(e) }
+  run(options) catch e { return io.report(1, "laundry: {e}") }
   0
 }

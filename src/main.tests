@@ -1,8 +1,34 @@
 // These tests run the real main on a simulated machine.
-import server/scenarios { run_command }
+import server/scenarios { CommandResult, read_file_bytes, run_command }
 
-test "it says who falls for whom" with scenarios {
-  scenarios.run(main, autostart: false, () => {
-    expect run_command("").stdout.contains(" falls for ")
+fn with_tool(scene: fn()) {
+  scenarios.run(main, autostart: false, files: [("a-file", "")], scene)
+}
+
+test "it saves numbered PPM frames, in ./frames unless it's told otherwise" with scenarios {
+  with_tool(() => {
+    expect run_command("--days 1 --frames 2").exit_code == 0
+    expect run_command("--days 1 --frames 1 --out a/b").exit_code == 0
+    first = read_file_bytes("frames/frame-0000.ppm") else panic("there's no first frame")
+    expect first.starts_with("P6\n1280 1024\n255\n") and first.size == 17 + 1280 * 1024 * 3
+    last = read_file_bytes("frames/frame-0001.ppm")
+    expect last != first and last == read_file_bytes("a/b/frame-0000.ppm")
+    expect read_file_bytes("frames/frame-0002.ppm") is none
+  })
+}
+
+test "it refuses a schedule that makes no sense" with scenarios {
+  arguments = each("--days 0", "--frames 0", "--from-day 0", "--from-day 61", "--days 4294967296")
+  with_tool(() => {
+    result = run_command(arguments)
+    expect result.exit_code == 2 and result.stdout == ""
+    expect result.stderr.contains(arguments.cut(' ').0)
+  })
+}
+
+test "it says so if it can't save" with scenarios {
+  with_tool(() => {
+    expect run_command("--out a-file")
+      == CommandResult { exit_code: 1, stderr: "laundry: \"a-file\": it isn't a folder\n" }
   })
 }

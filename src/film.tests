@@ -1,0 +1,27 @@
+type Few = u32 where 1 <= it <= 700
+
+fn ticks(schedule: Schedule) -> List<Int> {
+  List.filled_by(schedule.frames, frame => schedule.tick_of(frame))
+}
+
+expect ticks(Schedule { days: 2, from_day: 1, frames: 4 }) == [0, 200, 400, 600]
+expect ticks(Schedule { days: 2, from_day: 2, frames: 3 }) == [300, 450, 600]
+expect ticks(Schedule { days: 2, from_day: 1, frames: 1 }) == [600]
+expect Schedule { days: 1, from_day: 1, frames: 10_000 }.file_name(7) == "frame-0007.ppm"
+expect Schedule { days: 1, from_day: 1, frames: 10_001 }.file_name(7) == "frame-00007.ppm"
+
+fn story(seed: Int, frames: Count) -> List<(Int, Delivery)> {
+  var film = Film(seed, Schedule { days: 2, from_day: 1, frames })
+  var told = List<(Int, Delivery)>()
+  for frame in 0..frames {
+    film.wind_to(frame, (day, delivery) => told.push((day, delivery)))
+  }
+
+  told
+}
+
+test "a seed tells the same story, however many frames are taken" (seed: Int, frames: Few) {
+  expect story(seed, frames) == story(seed, 1)
+}
+
+expect story(1, 1) != story(2, 1)

@@ -1,0 +1,44 @@
+// Where everything is in a frame. The east house is the mirror image of the west one.
+import ./canvas { Point, point }
+import ./cast { House, Resident, Storey }
+import ./wall { Cell }
+
+pub const width = 1280
+pub const height = 1024
+
+// A tile's size includes its grout.
+pub const tile_size = 10
+pub const wall_width = wall.columns * tile_size
+pub const wall_height = wall.rows * tile_size
+pub const storey_height = wall_height + 12
+
+// These are measured inward from the side of the frame.
+pub const house_back = 8
+pub const wall_back = 18
+pub const house_front = wall_back + wall_width + 10
+
+pub const eaves = 104
+pub const ground = 966
+
+pub fn storey_top(storey: Storey) -> Int { eaves + storey * storey_height }
+
+// Returns the point that's `inward` from the house's side of the frame.
+pub fn spot(house: House, inward: Int, y: Int) -> Point {
+  point(F64(if house is :west { inward } else { width - inward }), F64(y))
+}
+
+// Returns the left edge of something that starts `inward` from the house's side of the frame.
+pub fn left_of(house: House, inward: Int, size: Int) -> Int {
+  if house is :west { inward } else { width - inward - size }
+}
+
+// Returns the top left pixel of a cell in a resident's wall.
+pub fn cell_corner(owner: Resident, cell: Cell) -> (Int, Int) {
+  (
+    left_of(owner.house, wall_back + cell.column * tile_size, tile_size),
+    storey_top(owner.storey) + cell.row * tile_size,
+  )
+}
+
+expect cell_corner(:ada, Cell { column: 0, row: 0 }) == (18, 104)
+expect cell_corner(:milo, Cell { column: 0, row: 11 }) == (1252, 874)
