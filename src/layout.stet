@@ -1,6 +1,8 @@
 // Where everything is in a frame. The east house is the mirror image of the west one.
 import ./canvas { Point, point }
 import ./cast { House, Resident, Storey }
+import ./line { Place }
+import ./rigging { Loop, span }
 import ./wall { Cell }
 
 pub const width = 1280
@@ -16,7 +18,9 @@ pub const storey_height = wall_height + 12
 pub const house_back = 8
 pub const wall_back = 18
 pub const house_front = wall_back + wall_width + 10
+pub const balcony_front = house_front + 84
 
+pub const pulley_radius = 7.0
 pub const eaves = 104
 pub const ground = 966
 
@@ -38,6 +42,33 @@ pub fn cell_corner(owner: Resident, cell: Cell) -> (Int, Int) {
     left_of(owner.house, wall_back + cell.column * tile_size, tile_size),
     storey_top(owner.storey) + cell.row * tile_size,
   )
+}
+
+pub fn balcony_floor(owner: Resident) -> Int { storey_top(owner.storey) + wall_height }
+
+// A balcony's pulleys are on one post, in the order of their loops.
+pub fn pulley(owner: Resident, rope: Loop) -> Point {
+  below = rigging.loops_of(owner).count(other => Int(other) > Int(rope))
+  spot(owner.house, balcony_front, balcony_floor(owner) - 52 - 24 * below)
+}
+
+// Returns where a place on a loop is. The rope sags a little between its pulleys.
+pub fn on_rope(rope: Loop, place: Place) -> Point {
+  stops = rope.stops()
+  stop = min(place.spot / span, stops.size - 2)
+  share = F64(place.spot - stop * span) / F64(span)
+  sag = 56.0 * share * (1.0 - share)
+  offset = if place.strand is :upper { -pulley_radius } else { pulley_radius }
+  pulley(stops[stop], rope).mix(pulley(stops[stop + 1], rope), share) + point(0.0, sag + offset)
+}
+
+test "both strands touch the pulley of every balcony that a loop serves" {
+  rope = each(Loop.all)
+  for stop, owner in rope.stops() {
+    upper = on_rope(rope, Place { strand: :upper, spot: stop * span })
+    lower = on_rope(rope, Place { strand: :lower, spot: stop * span })
+    expect upper.mix(lower, 0.5) == pulley(owner, rope) and lower.y - upper.y == 14.0
+  }
 }
 
 expect cell_corner(:ada, Cell { column: 0, row: 0 }) == (18, 104)

@@ -3,6 +3,7 @@ import ./canvas { Canvas, blend, point, white }
 import ./cast { House, Resident }
 import ./houses
 import ./layout { ground, height, width }
+import ./ropes
 import ./summer { Summer }
 
 // `progress` goes from 0 to 1 over the summer, and the light goes from morning to sunset with it.
@@ -16,6 +17,7 @@ pub fn paint(season: Summer, progress: F64) -> Canvas {
     houses.paint_flat(edit canvas, owner, season.yard.wall(owner), dusk)
   }
 
+  ropes.paint(edit canvas, season.yard, season.tick)
   canvas
 }
 
