@@ -1,8 +1,10 @@
 // Paints one frame of the summer, from the back to the front.
 import ./canvas { Canvas, blend, point, white }
 import ./cast { House, Resident }
+import ./courtyard { Bird }
 import ./houses
 import ./layout { ground, height, width }
+import ./people
 import ./ropes
 import ./summer { Summer }
 
@@ -17,7 +19,9 @@ pub fn paint(season: Summer, progress: F64) -> Canvas {
     houses.paint_flat(edit canvas, owner, season.yard.wall(owner), dusk)
   }
 
+  for owner in Resident.all { people.paint_balcony(edit canvas, season, owner) }
   ropes.paint(edit canvas, season.yard, season.tick)
+  for bird in Bird.all { people.paint_pigeon(edit canvas, season, bird) }
   canvas
 }
 

@@ -1,0 +1,180 @@
+// Paints the residents on their balconies, and the pigeons.
+import ./canvas { Canvas, Color, Point, black, blend, point, white }
+import ./cast { Resident }
+import ./courtyard { Bird }
+import ./layout { balcony_front, house_front, left_of, spot }
+import ./pigeon { Perch }
+import ./rigging { Loop }
+import ./ropes
+import ./summer { Summer }
+
+const iron: Color = 0x3a3038
+
+type Hairstyle = short | long | bun | bald | quiff
+
+data Looks { skin: Color, hair: Color, style: Hairstyle, girth: F64 = 12.0 }
+
+table looks(resident: Resident) -> Looks {
+  :ada   => Looks { skin: 0xf3c9a5, hair: 0x7a3418, style: :long }
+  :bruno => Looks { skin: 0xb87a52, hair: 0x24191a, style: :short, girth: 14.0 }
+  :cleo  => Looks { skin: 0x8a5637, hair: 0x1c1416, style: :bun }
+  :dario => Looks { skin: 0xe9b68c, hair: 0x15121c, style: :quiff }
+  :elio  => Looks { skin: 0xf6d2b4, hair: 0xd07a24, style: :short }
+  :fede  => Looks { skin: 0xd9a070, hair: 0x4d2c18, style: :short }
+  :nonna => Looks { skin: 0xefc6a8, hair: 0xf4f2f0, style: :bun, girth: 15.0 }
+  :gilda => Looks { skin: 0xf6d2b4, hair: 0xe8bd4a, style: :long }
+  :uncle => Looks { skin: 0xeab08e, hair: 0x5a4a44, style: :bald, girth: 24.0 }
+  :ines  => Looks { skin: 0xc68a5e, hair: 0x1c1416, style: :long }
+  :lupe  => Looks { skin: 0xa96c45, hair: 0x3a2014, style: :bun }
+  :milo  => Looks { skin: 0x7a4a30, hair: 0x15121c, style: :short }
+}
+
+pub fn paint_balcony(edit canvas: Canvas, season: Summer, owner: Resident) {
+  house = owner.house
+  floor = layout.balcony_floor(owner)
+  for stripe in 0..6 {
+    color = if stripe % 2 == 0 { owner.color } else { white }
+    canvas.rect(left_of(house, house_front + 10 * stripe, 10), floor - 111, 10, 9, color)
+    canvas.disc(spot(house, house_front + 10 * stripe + 5, floor - 102), 5.0, color)
+  }
+
+  for rope in rigging.loops_of(owner) {
+    canvas.stroke(spot(house, balcony_front, floor), layout.pulley(owner, rope), 3.0, iron)
+  }
+
+  paint_resident(edit canvas, season, owner)
+
+  size = balcony_front - house_front
+  left = left_of(house, house_front, size)
+  canvas.rect(left, floor - 26, size, 26, owner.color)
+  canvas.rect(left_of(house, house_front, size + 4), floor - 29, size + 4, 3, iron)
+  canvas.rect(left_of(house, house_front, size + 4), floor, size + 4, 7, 0xcdb992)
+}
+
+fn paint_resident(edit canvas: Canvas, season: Summer, who: Resident) {
+  look = looks(who)
+  facing = if who.house is :west { 1.0 } else { -1.0 }
+  hauled = Loop.all.first_where(rope => season.hauler(rope) == who)
+  waist = spot(who.house, house_front + 34, layout.balcony_floor(who) - 26)
+  lean = if hauled is none { 0.0 } else { 3.0 * facing }
+  head = waist + point(lean, -38.0)
+
+  if look.style is :long {
+    canvas.oval(head + point(-3.0 * facing, 6.0), point(12.0, 17.0), look.hair)
+  }
+
+  canvas.oval(waist + point(0.0, -4.0), point(look.girth, 24.0), blend(who.color, white, 0.3))
+  paint_head(edit canvas, head, facing, look)
+
+  // A hauler goes hand over hand. Anyone else leans on the rail.
+  for arm in [0, 1] {
+    shoulder = waist + point(facing * (F64(arm) - 0.5) * 1.4 * look.girth, -19.0)
+    hand = if hauled is some(rope) {
+      is_upper = (season.tick / 2 + arm) % 2 == 0
+      layout.pulley(who, rope) + point(-11.0 * facing, if is_upper { -6.0 } else { 6.0 })
+    } else {
+      shoulder + point(5.0 * facing, 14.0)
+    }
+
+    canvas.stroke(shoulder, hand, 4.5, look.skin)
+  }
+
+  if season.heart(who).sweetheart is some(sweetheart) {
+    paint_daydream(edit canvas, head + point(29.0 * facing, -20.0), facing, sweetheart.color)
+  }
+}
+
+fn paint_head(edit canvas: Canvas, head: Point, facing: F64, look: Looks) {
+  ahead = point(facing, 0.0)
+  down = point(0.0, 1.0)
+  match look.style {
+    :bald => canvas.oval(head - ahead * 3.0, point(11.0, 5.0), look.hair)
+    :bun => canvas.disc(head - ahead * 6.0 - down * 14.0, 6.0, look.hair)
+    :quiff => canvas.oval(head + ahead * 6.0 - down * 13.0, point(10.0, 5.0), look.hair)
+    :short | :long => {}
+  }
+
+  if look.style is not :bald {
+    canvas.disc(head - ahead * 1.5 - down * 3.0, 11.5, look.hair)
+  }
+
+  canvas.oval(head + ahead, point(10.0, if look.style is :bald { 12.0 } else { 10.0 }), look.skin)
+  canvas.disc(head - ahead * 3.0 + down * 3.5, 2.6, blend(look.skin, 0xf0506a, 0.4))
+  for eye in [0.5, 7.0] { canvas.disc(head + ahead * eye - down * 1.5, 1.4, black) }
+  canvas.oval(head + ahead * 4.0 + down * 5.5, point(2.6, 1.4), 0x9c3038)
+  if look.style is :bald | :quiff {
+    thickness = if look.style is :bald { 2.6 } else { 1.0 }
+    canvas.oval(head + ahead * 4.0 + down * 3.2, point(7.0, thickness), look.hair)
+  }
+}
+
+// A thought bubble, with a heart in the sweetheart's color.
+fn paint_daydream(edit canvas: Canvas, center: Point, facing: F64, color: Color) {
+  canvas.disc(center + point(-14.0 * facing, 11.0), 2.5, white)
+  canvas.disc(center, 13.0, white)
+  for side in [-1.0, 1.0] { canvas.disc(center + point(4.2 * side, -2.5), 5.0, color) }
+  canvas.polygon(
+    [
+      center + point(-8.2, 0.6),
+      center + point(0.0, -1.0),
+      center + point(8.2, 0.6),
+      center + point(0.0, 9.5),
+    ],
+    color,
+  )
+}
+
+fn perch_point(season: Summer, perch: Perch) -> Point {
+  match perch {
+    :roof(house) => spot(house, house_front - 40, layout.eaves - 55)
+    :peg(rope, peg) => layout.on_rope(rope, season.yard.line(rope).place(peg))
+    :balcony(owner) => spot(owner.house, balcony_front - 14, layout.balcony_floor(owner) - 29)
+  }
+}
+
+pub fn paint_pigeon(edit canvas: Canvas, season: Summer, bird: Bird) {
+  flight = season.flights[Int(bird)]
+  from = perch_point(season, flight.from)
+  to = perch_point(season, flight.to)
+  is_flying = flight.from != flight.to
+  share = F64(flight.elapsed) / F64(pigeon.flight_ticks)
+
+  // A flight curves out through the middle of the courtyard, and so keeps clear of the walls.
+  middle = if is_flying { point(F64(layout.width / 2), min(from.y, to.y) - 30.0) } else { from }
+  body = from.mix(middle, share).mix(middle.mix(to, share), share) + point(0.0, -8.0)
+  heading = if is_flying {
+    middle.mix(to, share).x - from.mix(middle, share).x
+  } else {
+    F64(layout.width / 2) - from.x
+  }
+
+  ahead = point(if heading < 0.0 { -1.0 } else { 1.0 }, 0.0)
+  up = point(0.0, -1.0)
+  feathers: Color = if bird is :gray { 0x8b93a7 } else { 0xd9d2cc }
+  wing = blend(feathers, black, 0.3)
+
+  canvas.polygon([body, body - ahead * 19.0 + up * 3.0, body - ahead * 18.0 - up * 3.0], wing)
+  canvas.oval(body, point(11.0, 7.0), feathers)
+  canvas.disc(body + ahead * 7.0 + up * 3.0, 4.2, 0x4f9a8c)
+  head = body + ahead * 9.0 + up * 8.0
+  canvas.stroke(head, head + ahead * 6.5 - up, 2.0, 0xe9913a)
+  canvas.disc(head, 4.2, feathers)
+  canvas.disc(head + ahead + up, 1.0, black)
+  if is_flying {
+    tip = body - ahead * 7.0 + up * if flight.elapsed % 4 < 2 { 22.0 } else { -17.0 }
+    canvas.polygon([body + ahead * 5.0, body - ahead * 7.0, tip], wing)
+  } else {
+    canvas.oval(body - ahead * 3.0, point(7.5, 4.0), wing)
+  }
+
+  if season.yard.note_on(:beak(bird)) is some(note) {
+    ropes.paint_loose_tile(edit canvas, head + ahead * 10.0 - up * 5.0, note.tile)
+  }
+}
+
+test "a resident daydreams in their sweetheart's color, and only if they have one" {
+  var canvas = Canvas(layout.width, layout.height)
+  for owner in Resident.all { paint_balcony(edit canvas, Summer(1), owner) }
+  expect canvas.pixel(411, layout.balcony_floor(:ada) - 83) == Resident.bruno.color
+  expect canvas.pixel(411, layout.balcony_floor(:cleo) - 83) == black
+}
