@@ -3,6 +3,7 @@ import ./canvas { Canvas, Color, Point, black, blend, point, white }
 import ./cast { Resident }
 import ./courtyard { Bird }
 import ./layout { balcony_front, house_front, left_of, spot }
+import ./lettering
 import ./pigeon { Perch }
 import ./rigging { Loop }
 import ./ropes
@@ -49,6 +50,17 @@ pub fn paint_balcony(edit canvas: Canvas, season: Summer, owner: Resident) {
   canvas.rect(left, floor - 26, size, 26, owner.color)
   canvas.rect(left_of(house, house_front, size + 4), floor - 29, size + 4, 3, iron)
   canvas.rect(left_of(house, house_front, size + 4), floor, size + 4, 7, 0xcdb992)
+
+  name_left = left + (size - lettering.width(owner.title)) / 2 + 1
+  name_top = floor - 13 - lettering.height / 2
+  lettering.write(
+    edit canvas,
+    name_left + 1,
+    name_top + 1,
+    owner.title,
+    blend(owner.color, black, 0.6),
+  )
+  lettering.write(edit canvas, name_left, name_top, owner.title, white)
 }
 
 fn paint_resident(edit canvas: Canvas, season: Summer, who: Resident) {
