@@ -2,9 +2,11 @@
 import cli
 import io
 import ./film { Count, Film, Schedule }
+import ./gossip { Gossip }
 import ./picture
 
-// Simulates a summer of love notes in a mosaic courtyard, and saves it as PPM frames.
+// Simulates a summer of love notes in a mosaic courtyard, saves it as PPM frames, and prints the
+// gossip.
 data Options {
   out: cli.File?,       // the folder for the frames (default: frames)
   seed: Int = 1,        // each seed tells a different story
@@ -20,12 +22,18 @@ fn run(options: Options) {
   schedule = Schedule { days: options.days, from_day: options.from_day, frames: options.frames }
   io.make_folders(folder)
 
-  var movie = Film(options.seed, schedule)
+  var movie = Film(options.seed, schedule), talk = Gossip()
   for frame in 0..schedule.frames {
-    movie.wind_to(frame, (_, _) => {})
-    ppm = picture.paint(movie.season, movie.progress()).ppm()
+    movie.wind_to(frame, (day, delivery) => {
+      if talk.hear(delivery) is some(news) { Console.print("Day {day}: {news}") }
+    })
+
+    caption = if frame == schedule.frames - 1 { talk.last_word() } else { talk.headline }
+    ppm = picture.paint(movie.season, movie.progress(), "Day {movie.day()}", caption).ppm()
     io.save("{folder}/{schedule.file_name(frame)}", ppm, durable: false)
   }
+
+  Console.print("\n{gossip.account(movie.season)}\n{talk.summary()}")
 }
 
 fn main() -> u8 {

@@ -17,6 +17,15 @@ test "it saves numbered PPM frames, in ./frames unless it's told otherwise" with
   })
 }
 
+test "it prints the gossip, and then an account of the walls" with scenarios {
+  with_tool(() => {
+    printed = run_command("--days 15 --frames 1").stdout
+    (news, some(account)) = printed.cut_text("\n\n") else panic("there's no account")
+    expect news.lines().all(line => line.starts_with("Day ")) and news.contains(" falls for ")
+    expect account.starts_with("Wall of") and account.ends_with(" by pigeon.\n")
+  })
+}
+
 test "it refuses a schedule that makes no sense" with scenarios {
   arguments = each("--days 0", "--frames 0", "--from-day 0", "--from-day 61", "--days 4294967296")
   with_tool(() => {

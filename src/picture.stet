@@ -4,12 +4,13 @@ import ./cast { House, Resident }
 import ./courtyard { Bird }
 import ./houses
 import ./layout { ground, height, width }
+import ./lettering
 import ./people
 import ./ropes
 import ./summer { Summer }
 
 // `progress` goes from 0 to 1 over the summer, and the light goes from morning to sunset with it.
-pub fn paint(season: Summer, progress: F64) -> Canvas {
+pub fn paint(season: Summer, progress: F64, date: Str, caption: Str) -> Canvas {
   var canvas = Canvas(width, height)
   dusk = progress.powi(4)
   paint_sky(edit canvas, progress, dusk)
@@ -22,7 +23,15 @@ pub fn paint(season: Summer, progress: F64) -> Canvas {
   for owner in Resident.all { people.paint_balcony(edit canvas, season, owner) }
   ropes.paint(edit canvas, season.yard, season.tick)
   for bird in Bird.all { people.paint_pigeon(edit canvas, season, bird) }
+  paint_caption(edit canvas, date, caption)
   canvas
+}
+
+fn paint_caption(edit canvas: Canvas, date: Str, caption: Str) {
+  canvas.rect(0, height - 33, width, 33, 0x33262b)
+  top = height - 23
+  lettering.write(edit canvas, 14, top, date, 0xffa6c9)
+  lettering.write(edit canvas, 14 + lettering.width(date) + 20, top, caption, 0xfff4e0)
 }
 
 fn paint_sky(edit canvas: Canvas, progress: F64, dusk: F64) {

@@ -1,0 +1,53 @@
+import ./line { Note }
+import ./wall { Tile, Wall }
+
+const plain = Tile { home: :ada, first_slot: 40 }
+
+fn delivery(from: Resident, to: Resident, receiver: Resident, supposed: Resident) -> Delivery {
+  note = Note { tile: plain, from, to }
+  Delivery { note, receiver, supposed, by_pigeon: false, is_new_love: false }
+}
+
+// Returns the news when Cleo falls for Dario, after a first delivery between the two.
+fn news_after(first: Delivery) -> Text? {
+  var gossip = Gossip()
+  expect gossip.hear(first) is none
+  gossip.hear(Delivery { ..delivery(:dario, :cleo, :cleo, :dario), is_new_love: true })
+}
+
+test "a romance is traced to the first tile between the two, whichever of them got it" {
+  opening = "Cleo falls for Dario. It began when "
+  stray = delivery(:ada, :bruno, :dario, :cleo)
+  expect news_after(stray) == opening + "Dario got a tile that Ada meant for Bruno."
+  expect news_after(Delivery { ..stray, by_pigeon: true })
+    == opening + "a pigeon gave Dario a tile that Ada meant for Bruno."
+  expect news_after(delivery(:ada, :cleo, :cleo, :dario))
+    == opening + "Cleo mistook a tile from Ada for Dario's."
+  expect news_after(delivery(:cleo, :dario, :dario, :cleo)) == opening + "Cleo wrote to Dario."
+}
+
+test "the grandmother's pink is news now and then" {
+  tile = Wall(:fede).slots.filter_map(held => held).first_where(tile => tile.is_pink())
+    else panic("no pink")
+  pink = Delivery {
+    ..delivery(:fede, :elio, :nonna, :fede),
+    note: Note { tile, from: :fede, to: :elio },
+  }
+
+  var gossip = Gossip()
+  expect gossip.hear(delivery(:fede, :nonna, :nonna, :elio)) is none
+  expect List.filled_by(49, _ => gossip.hear(pink)).filter_map(news => news) == [
+    "Nonna has had 1 pink tile. She only wanted to dry her sheets.",
+    "Nonna has had 25 pink tiles. She only wanted to dry her sheets.",
+  ]
+  expect gossip.summary()
+    == "50 delivered, 49 to the wrong balcony, 1 put down to the wrong sender, 0 by pigeon."
+  expect gossip.last_word() == "The end. Tiles delivered: 50. To the wrong balcony: 49."
+}
+
+test "the account has a row for each wall" {
+  rows = account(Summer(1)).lines()
+  expect rows.size == 13
+  expect rows[0].words().list()[..5] == ["Wall", "of", "Loves", "Ada", "Bruno"]
+  expect rows[2].words().list().join(" ") == "Bruno Ada . 293 . . . . . . . . . . 27"
+}
