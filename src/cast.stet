@@ -16,7 +16,7 @@ pub table Resident | title: Str | house: House | storey: Storey | color: u32 | p
   fede             | "Fede"     | :east        | 2              | 0x62bdf0   | 0xf7609f
   nonna            | "Nonna"    | :west        | 3              | 0x72889b   | 0xffadc0
   gilda            | "Gilda"    | :east        | 3              | 0xb2d235   | 0xfa6eb4
-  uncle            | "Uncle"    | :west        | 4              | 0x1f5c48   | 0xff85a8
+  uncle            | "Uncle"    | :west        | 4              | 0x7d3cb5   | 0xff85a8
   ines             | "Ines"     | :east        | 4              | 0x2b2a63   | 0xfc9fbf
   lupe             | "Lupe"     | :west        | 5              | 0xf5801e   | 0xffc2de
   milo             | "Milo"     | :east        | 5              | 0x14b8ad   | 0xff77ad

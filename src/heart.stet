@@ -28,7 +28,7 @@ const fondness_per_tile = 100
 const fondness_per_pink = 250
 
 // A resident falls for someone they're this fond of.
-const smitten = 600
+const smitten = 800
 
 pub type Heart {
   pub readonly owner: Resident,
@@ -106,7 +106,8 @@ pub fn Heart.replied(edit self) {
   _ = @owed.remove(0)
 }
 
-// Fondness fades by a tenth each night, so an old flame can be displaced.
+// Fondness fades each night, so an old flame can be displaced. The flirt forgets fastest.
 pub fn Heart.sleep(edit self) {
-  for edit fondness in @fondness { fondness -= fondness / 10 }
+  percent = if temperament_of(@owner) is :flirt { 35 } else { 10 }
+  for edit fondness in @fondness { fondness -= fondness * percent / 100 }
 }

@@ -26,15 +26,15 @@ test "a pink tile doesn't say whose it is" {
   expect guess(:fede, Clues { tile: pink }) == :elio
 }
 
-test "six tiles win a heart, and a rival has to do half as well again" {
+test "eight tiles win a heart, and a rival has to do half as well again" {
   var heart = Heart(:gilda)
   tile = first_tile_of(:cleo)
-  for _ in 0..6 {
+  for _ in 0..8 {
     expect heart.sweetheart is none
     _ = heart.receive(Clues { tile, hauler: :uncle })
   }
 
-  for _ in 0..10 {
+  for _ in 0..13 {
     expect heart.sweetheart == :uncle
     _ = heart.receive(Clues { tile, hauler: :ines })
   }
@@ -50,5 +50,5 @@ test "replies are owed in order, and fondness fades overnight" {
   heart.replied()
   heart.sleep()
   expect heart.owed == [:fede]
-  expect heart.fondness_for(:cleo) == 90 and heart.fondness_for(:fede) == 225
+  expect heart.fondness_for(:cleo) == 65 and heart.fondness_for(:fede) == 163
 }

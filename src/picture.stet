@@ -36,14 +36,22 @@ fn paint_caption(edit canvas: Canvas, date: Str, caption: Str) {
 
 fn paint_sky(edit canvas: Canvas, progress: F64, dusk: F64) {
   zenith = blend(0x8cc6ec, 0x6f83c4, dusk)
+  midway = blend(0xbfe0ee, 0xcfa6c8, dusk)
   horizon = blend(0xeef6ee, 0xffd9a0, dusk)
   for y in 0..ground {
-    canvas.rect(0, y, width, 1, blend(zenith, horizon, F64(y) / F64(ground)))
+    depth = 2.0 * F64(y) / F64(ground)
+    color = if depth < 1.0 {
+      blend(zenith, midway, depth)
+    } else {
+      blend(midway, horizon, depth - 1.0)
+    }
+
+    canvas.rect(0, y, width, 1, color)
   }
 
   sun = point(560.0 + 150.0 * progress, 60.0 + 810.0 * progress * progress)
   canvas.disc(sun, 34.0, blend(0xfffbe0, 0xfff0b8, dusk))
-  for (x, y) in [(330.0, 44.0), (700.0, 84.0), (980.0, 26.0)] {
+  for (x, y) in [(330.0, 44.0), (700.0, 84.0), (960.0, 34.0)] {
     cloud = point(x + 140.0 * progress, y)
     for (offset, radius) in [(-34.0, 11.0), (-12.0, 19.0), (14.0, 15.0), (36.0, 10.0)] {
       puff = cloud + point(offset, -radius / 2.0)

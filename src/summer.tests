@@ -133,3 +133,38 @@ test "a last note for a full wall goes across the way" {
   summer.post(:lupe, :milo)
   expect summer.end().map(got => got.receiver) == [:dario, :milo]
 }
+
+// These are tendencies and not laws, so they're tried on fixed seeds, with room to spare.
+test "sixty days tell the story in the brief" {
+  var summer = Summer(each(1..=12)), first_loves = Map<Resident, Int>()
+  for _ in 0..60 * ticks_per_day {
+    for got in summer.step() {
+      if got.is_new_love {
+        _ = first_loves.get_or_insert(got.receiver, summer.tick / ticks_per_day)
+      }
+    }
+  }
+
+  _ = summer.end()
+
+  // Romance reaches all seven who are free, but not at once.
+  days = first_loves.values()
+  expect days.size == 7 and days[0] >= 2 and days[6] - days[0] >= 7
+
+  for (one, other) in [
+    (Resident.ada, Resident.bruno),
+    (:bruno, :ada),
+    (:lupe, :milo),
+    (:milo, :lupe),
+  ] {
+    wall = summer.yard.wall(one)
+    expect wall.count(tile => tile.home == other) > max(wall.count(tile => tile.home == one), 130)
+  }
+
+  confetti = Resident.all.map(home => summer.yard.wall(:dario).count(tile => tile.home == home))
+  expect confetti.all(count => count < 150) and confetti.count(count => count > 0) >= 10
+
+  pinks = summer.yard.wall(:nonna).slots.filter_map(held => held).filter(tile => tile.is_pink())
+  expect pinks.size > 110 and Set.of(pinks.map(tile => tile.home)).size >= 10
+  expect summer.yard.wall(:nonna).slots[..60].count(held => held?.is_pink() == true) >= 55
+}
