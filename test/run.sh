@@ -1,0 +1,39 @@
+#!/bin/sh
+# Runs the built program, $PROGRAM, in an empty folder, and counts the tiles in its pictures.
+set -eu
+
+# Lists the color in the middle of every cell of the twelve walls, other than windows, in order of
+# color. The measurements are those of src/layout.stet, and the PPM header has 17 bytes.
+census() {
+  od -An -v -tx1 -w3840 -j17 "$1" | awk '
+    NR > 104 && NR <= 896 && (NR - 105) % 132 < 120 && (NR - 105) % 132 % 10 == 4 {
+      row = int((NR - 105) % 132 / 10)
+      for (column = 0; column < 32; column++) {
+        if (row >= 3 && row <= 8 && column >= 13 && column <= 18) continue
+        west = 3 * (22 + 10 * column)
+        east = 3 * (1256 - 10 * column)
+        print $(west + 1) $(west + 2) $(west + 3)
+        print $(east + 1) $(east + 2) $(east + 3)
+      }
+    }' | sort
+}
+
+"$PROGRAM" > story
+test "$(ls frames | wc -l)" -eq 31
+grep -q ' falls for ' story
+
+# The last frame has exactly the tiles of the first. Bare plaster is e0d2b5.
+census frames/frame-0000.ppm > first
+census frames/frame-0030.ppm > last
+test "$(grep -vc e0d2b5 first)" -eq 3840
+cmp first last
+
+# The story and the last frame don't depend on how many frames are taken.
+"$PROGRAM" --frames 1 --out alone > story-alone
+cmp story story-alone
+cmp frames/frame-0030.ppm alone/frame-0000.ppm
+
+# No tile goes missing in ten years either.
+"$PROGRAM" --days 3650 --frames 1 --seed -5 --out decade > story-decade
+census decade/frame-0000.ppm > last
+cmp first last
