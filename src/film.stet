@@ -46,3 +46,9 @@ pub fn Schedule.file_name(self, frame: Int) -> Text {
   digits = max("{@frames - 1}".size, 4)
   "frame-{frame.zero_pad(digits)}.ppm"
 }
+
+// Says whether a file looks like a frame, but isn't one that this schedule would replace.
+pub fn Schedule.is_stray_frame(self, name: Str) -> Bool {
+  frame = name.strip_prefix("frame-")?.strip_suffix(".ppm")?.parse_digits(10) else return false
+  frame >= @frames or name != @file_name(frame)
+}

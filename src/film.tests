@@ -25,3 +25,10 @@ test "a seed tells the same story, however many frames are taken" (seed: Int, fr
 }
 
 expect story(1, 1) != story(2, 1)
+
+test "a stray is any frame that wouldn't be replaced" {
+  schedule = Schedule { days: 1, from_day: 1, frames: 3 }
+  names = ["frame-0002.ppm", "frame-0003.ppm", "frame-00001.ppm", "frame-0009.png", "frame-x.ppm"]
+  expect names.filter(name => schedule.is_stray_frame(name))
+    == ["frame-0003.ppm", "frame-00001.ppm"]
+}

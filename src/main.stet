@@ -1,5 +1,6 @@
 // Love Notes and Laundry: neighbors send each other tiles on shared pulley lines.
 import cli
+import error
 import io
 import ./film { Count, Film, Schedule }
 import ./gossip { Gossip }
@@ -21,6 +22,11 @@ fn run(options: Options) {
   folder: Path = options.out?.path() else "frames"
   schedule = Schedule { days: options.days, from_day: options.from_day, frames: options.frames }
   io.make_folders(folder)
+
+  // A frame left by a longer film would pass for the last frame of this one.
+  if io.list_names(folder).first_where(name => schedule.is_stray_frame(name)) is some(stray) {
+    fail error.other("{stray} is left from another film. Remove it, or choose another --out.")
+  }
 
   var movie = Film(options.seed, schedule), talk = Gossip()
   for frame in 0..schedule.frames {

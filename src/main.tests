@@ -41,3 +41,17 @@ test "it says so if it can't save" with scenarios {
       == CommandResult { exit_code: 1, stderr: "laundry: \"a-file\": it isn't a folder\n" }
   })
 }
+
+test "it replaces an earlier film, but won't leave the end of a longer one behind" with scenarios {
+  with_tool(() => {
+    expect run_command("--days 1 --frames 2").exit_code == 0
+    expect run_command("--days 2 --frames 2").exit_code == 0
+    first = read_file_bytes("frames/frame-0000.ppm")
+    expect run_command("--days 1 --frames 1") == CommandResult {
+      exit_code: 1,
+      stderr: "laundry: \"frame-0001.ppm\" is left from another film. Remove it, or choose another --out.\n",
+    }
+
+    expect read_file_bytes("frames/frame-0000.ppm") == first
+  })
+}
