@@ -13,7 +13,13 @@ const iron: Color = 0x3a3038
 
 type Hairstyle = short | long | bun | bald | quiff
 
-data Looks { skin: Color, hair: Color, style: Hairstyle, girth: F64 = 12.0 }
+data Looks {
+  skin: Color,
+  hair: Color,
+  style: Hairstyle,
+  girth: F64 = 12.0,
+  has_glasses: Bool = false,
+}
 
 table looks(resident: Resident) -> Looks {
   :ada   => Looks { skin: 0xf3c9a5, hair: 0x7a3418, style: :long }
@@ -22,7 +28,7 @@ table looks(resident: Resident) -> Looks {
   :dario => Looks { skin: 0xe9b68c, hair: 0x15121c, style: :quiff }
   :elio  => Looks { skin: 0xf6d2b4, hair: 0xd07a24, style: :short }
   :fede  => Looks { skin: 0xd9a070, hair: 0x4d2c18, style: :short }
-  :nonna => Looks { skin: 0xefc6a8, hair: 0xf4f2f0, style: :bun, girth: 15.0 }
+  :nonna => Looks { skin: 0xefc6a8, hair: 0xf4f2f0, style: :bun, girth: 15.0, has_glasses: true }
   :gilda => Looks { skin: 0xf6d2b4, hair: 0xe8bd4a, style: :long }
   :uncle => Looks { skin: 0xeab08e, hair: 0x5a4a44, style: :bald, girth: 24.0 }
   :ines  => Looks { skin: 0xc68a5e, hair: 0x1c1416, style: :long }
@@ -110,10 +116,23 @@ fn paint_head(edit canvas: Canvas, head: Point, facing: F64, look: Looks) {
     canvas.disc(head - ahead * 1.5 - down * 3.0, 11.5, look.hair)
   }
 
-  canvas.oval(head + ahead, point(10.0, if look.style is :bald { 12.0 } else { 10.0 }), look.skin)
+  // The outline keeps a face from melting into the sunset.
+  face = point(10.0, if look.style is :bald { 12.0 } else { 10.0 })
+  canvas.oval(head + ahead, face + point(1.0, 1.0), blend(look.skin, iron, 0.5))
+  canvas.oval(head + ahead, face, look.skin)
   canvas.disc(head - ahead * 3.0 + down * 3.5, 2.6, blend(look.skin, 0xf0506a, 0.4))
-  for eye in [0.5, 7.0] { canvas.disc(head + ahead * eye - down * 1.5, 1.4, black) }
-  canvas.oval(head + ahead * 4.0 + down * 5.5, point(2.6, 1.4), 0x9c3038)
+  canvas.oval(head + ahead * 3.5 + down * 5.0, point(3.4, 2.4), 0x8c2830)
+  canvas.oval(head + ahead * 3.5 + down * 3.2, point(3.8, 2.0), look.skin)
+  for offset in [-0.5, 7.0] {
+    eye = head + ahead * offset - down * 1.5
+    if look.has_glasses {
+      canvas.disc(eye, 4.0, iron)
+      canvas.disc(eye, 3.0, white)
+    }
+
+    canvas.disc(eye, 1.4, black)
+  }
+
   if look.style is :bald | :quiff {
     thickness = if look.style is :bald { 2.6 } else { 1.0 }
     canvas.oval(head + ahead * 4.0 + down * 3.2, point(7.0, thickness), look.hair)
