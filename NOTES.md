@@ -14,3 +14,16 @@
    they suppose sent it, and owes that person a reply.
 5. The last frame is a true record: it shows every tile, in the wall where it ended up.
 6. A seed always tells the same story, however many frames are taken of it.
+
+## Other rules
+- Notes are taken in only when a loop stops, by anyone within reach other than their sender.
+- Someone whose wall is full leaves a tile on the line. So do the faithful, if it's neither theirs
+  nor their partner's, unless their wall has become bare enough to need patching.
+- Replies go out oldest first, and before any unprompted note. Those still owed at the end aren't sent.
+- If no loop joins two people, a note is sent to the balcony nearest its addressee.
+- On the last evening, a note that's still out is handed to its addressee, or if their wall is full,
+  to the nearest neighbor with room. The washing is then hauled back into the sun.
+- Frames are evenly spaced from the morning of `--from-day` to the end, and a lone frame shows the
+  end. The gossip covers the whole summer either way.
+- Frames replace those of the same name. If the folder has any that wouldn't be replaced, nothing is
+  saved, since one of them would pass for the last frame.
