@@ -95,16 +95,34 @@ pub fn Wall.pry(edit self, slot: Slot) -> Tile {
   @slots[slot].take() else never
 }
 
+// How far a slot is from the window, squared, as NOTES.md measures it. It's written apart from
+// `remoteness`, which puts the slots in order, so that a slip there can't change it too.
+fn window_distance(slot: Slot) -> Int {
+  Cell { column, row } = cells[slot]
+  across = column - column.clamp(13, 18)
+  down = row - row.clamp(3, 8)
+  2 * across * across + 5 * down * down
+}
+
+// The build works these out, since a proof can't run the sort that makes `cells`.
+const window_distances: List<Int> = List.filled_by(slot_count, slot => window_distance(slot))
+const slots_go_outward: Bool = window_distances.is_sorted()
+
 // Sets the tile in the gap that's nearest the window, and returns that slot.
 pub fn Wall.cement(edit self, tile: Tile) -> Slot {
   proved require @has_room()
   claim (old @slots)[result] is none
   claim every nearer in 0..result { (old @slots)[nearer] is not none }
+  claim every gap in 0..slot_count {
+    if (old @slots)[gap] is none { window_distances[result] <= window_distances[gap] }
+  }
+
   claim @slots == (old @slots).with_item_at(result, tile)
   claim every other: Tile {
     @copies(other) == (old self).copies(other) + Int(other == tile)
   }
 
+  prove slots_go_outward  // So the first gap is the nearest.
   slot = @slots.find_where(held => held is none) else never
   @slots[slot] = tile
   slot

@@ -6,6 +6,45 @@ test "the slots cover the wall once, all but the window, from the window outward
   expect cells[slot_count - 4..].all(cell => cell.column is 0 | 31 and cell.row is 0 | 11)
 }
 
+// This doesn't depend on how rows are weighed against columns.
+test "no slot comes before one that's between it and the window" {
+  for slot, cell in cells {
+    inward = [
+      Cell { ..cell, column: cell.column + (cell.column.clamp(13, 18) - cell.column).sign() },
+      Cell { ..cell, row: cell.row + (cell.row.clamp(3, 8) - cell.row).sign() },
+    ]
+
+    expect not cells[slot + 1..].any(later => inward.has(later))
+  }
+}
+
+test "a bare wall fills in ovals round the window, each tile no nearer than the last" {
+  var wall = Wall { slots: List.filled(slot_count, none) }
+  var drawing = List.filled(rows, List.filled(columns, u8(' '))), reached = 0
+  for count in 0..slot_count {
+    slot = wall.cement(Tile { home: :ada, first_slot: count })
+    expect window_distance(slot) >= reached
+    reached = window_distance(slot)
+    drawing[cells[slot].row][cells[slot].column] =
+      '0' + u8([28, 92, 148, 216, 284].count(n => n <= count))
+  }
+
+  expect drawing.map(row => row.utf8_lossy()) == [
+    "55554443332222222222223334445555",
+    "55544433222111111111122233444555",
+    "55544333221100000000112233344555",
+    "5544433321110      0111233344455",
+    "5544433321110      0111233344455",
+    "5544433321110      0111233344455",
+    "5544433321110      0111233344455",
+    "5544433321110      0111233344455",
+    "5544433321110      0111233344455",
+    "55544333221100000000112233344555",
+    "55544433222111111111122233444555",
+    "55554443332222222222223334445555",
+  ]
+}
+
 test "a new wall is its owner's, with a pink heart and a bare border around the window" {
   owner = each(Resident.all)
   wall = Wall(owner)
