@@ -122,6 +122,17 @@ test "in the end, each tile is with the last person who received it" (seed: Int,
   expect holders.is_empty()
 }
 
+test "on the last evening, all the washing is hauled back into the sun, however it was left" {
+  var summer = Summer(1)
+  rope = each(Loop.all)
+  for _ in 0..each(0..2 * rope.length()) { summer.yard.haul(rope, :out) }
+
+  _ = summer.end()
+  for item in rigging.washing {
+    expect summer.yard.line(item.on).place(item.peg()).spot == item.sunny_spot
+  }
+}
+
 test "a last note for a full wall goes across the way" {
   var summer = Summer(1)
   for slot in 100..128 {
