@@ -21,8 +21,11 @@ pub fn Flight.roosting(bird: Bird) -> Flight {
 
 // Chooses where a pigeon that has just landed goes next.
 pub fn next_perch(yard: Courtyard, bird: Bird, edit rng: Rng) -> Perch {
+  // A stolen note is taken to a balcony, and never back to its sender's.
+  claim if yard.beaks[Int(bird)] is some(note) { result is :balcony(who) and who != note.from }
+
   if yard.note_on(:beak(bird)) is some(note) {
-    if note.tile.is_pink() and rng.chance(0.8) { return :balcony(:nonna) }
+    if note.tile.is_pink() and note.from != :nonna and rng.chance(0.8) { return :balcony(:nonna) }
     others = Resident.all.filter(resident => resident != note.from)
     return :balcony(others[rng.below(others.size)])
   }
@@ -44,11 +47,16 @@ test "with nothing on the lines, a pigeon stays on its roof" (seed: Int, bird: B
 
 test "a pigeon goes for a note's peg, and takes the note to anyone but its sender" {
   var yard = Courtyard(), rng = random.new(1)
-  yard.send(:ada, 40, :bruno, :attic, 3)
+  sender = each(Resident.all)
+  is_pink = each(false, true)
+  slot = yard.wall(sender).slots.find_where(held => held?.is_pink() == is_pink)
+    else panic("every wall has both kinds")
+
+  yard.send(sender, slot, sender.opposite(), :attic, 3)
   raids = Set.of(List.filled_by(2000, _ => next_perch(yard, :gray, edit rng)))
   expect raids == Set.of([roost(:gray), :peg(:attic, 3)])
 
   yard.snatch(:gray, :attic, 3)
   drops = Set.of(List.filled_by(2000, _ => next_perch(yard, :gray, edit rng)))
-  expect drops.size == 11 and drops.all(perch => perch is :balcony(who) and who != :ada)
+  expect drops.size == 11 and drops.all(perch => perch is :balcony(who) and who != sender)
 }
