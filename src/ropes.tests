@@ -1,0 +1,73 @@
+import ./viewer
+
+// Where a peg is after its loop has been hauled out, counted round from the first pulley.
+fn after_hauls(peg: Int, hauls: Int) -> Place {
+  around = (peg + hauls) % 98
+  if around < 49 { return Place { strand: :upper, spot: around } }
+  Place { strand: :lower, spot: 97 - around }
+}
+
+fn painted(yard: Courtyard, tick: Int) -> Canvas {
+  var canvas = Canvas(layout.width, layout.height)
+  paint(edit canvas, yard, tick)
+  canvas
+}
+
+// The loops are hauled together, from different starts, so that one can't pass for another.
+test "notes go all the way round every loop, out on the upper strand and back on the lower" {
+  set_time_limit(120s)
+  var yard = Courtyard()
+  for at, rope in Loop.all {
+    yard.send(Resident.all[at], 40, :milo, rope, 0)
+    yard.send(Resident.all[at + 4], 40, :milo, rope, 60)
+    for _ in 0..3 * at { yard.haul(rope, :out) }
+  }
+
+  for hauls in 0..98 {
+    seen = viewer.tiles_in(painted(yard, hauls))
+    expect seen.size == 8
+    for at, rope in Loop.all {
+      for (peg, home) in [(0, Resident.all[at]), (60, Resident.all[at + 4])] {
+        middle = viewer.note_at(rope, after_hauls(peg, 3 * at + hauls))
+        expect seen.any(tile => tile.is_at(middle) and viewer.palette.get(tile.color)?.home == home)
+      }
+
+      yard.haul(rope, :out)
+    }
+  }
+}
+
+test "the washing goes all the way round with its loop, and is never in two places" {
+  set_time_limit(120s)
+  var yard = Courtyard()
+  rope = each(Loop.all)
+  items = rigging.washing.filter(item => item.on == rope)
+  for hauls in 0..98 {
+    frame = painted(yard, hauls)
+    places = items.map(item => after_hauls(item.sunny_spot, hauls))
+    seen = items.map(item => viewer.places_of(frame, item.garment, rope))
+
+    // When two garments pass each other, one may be hidden.
+    is_passing = places is [one, other] and (one.spot - other.spot).abs() <= 3
+    expect seen.count(found => found.is_empty()) <= Int(is_passing)
+    for at, found in seen {
+      if found.is_empty() { continue }
+      expect found.has(places[at])
+
+      // Beside a pulley, the rope doubles back within a peg's length of itself.
+      hook = viewer.rope_at(rope, places[at])
+      expect found.all(place => (viewer.rope_at(rope, place) - hook).length() < 8.0)
+    }
+
+    yard.haul(rope, :out)
+  }
+}
+
+test "both strands are painted, all the way along" {
+  var frame = Canvas(layout.width, layout.height)
+  rope = each(Loop.all)
+  paint_loop(edit frame, rope)
+  for peg in 0..98 {
+    expect viewer.color_at(frame, viewer.rope_at(rope, after_hauls(peg, 0))) != canvas.black
+  }
+}

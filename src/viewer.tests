@@ -1,0 +1,115 @@
+// Reads a frame as a viewer would, from its pixels alone. The measurements and the palette are
+// written out afresh, and mustn't come from the code that paints, or a slip there would be here
+// too.
+import ./canvas { Canvas, Color, Point, black, blend, point, white }
+import ./cast { Resident }
+import ./line { Garment, Place, Strand }
+import ./rigging { Loop }
+
+// All that a tile's color tells.
+pub data Hue { home: Resident, is_pink: Bool }
+
+// A tile is up to 11% darker than its first wall's color or pink, or than the lattice in that wall.
+pub const palette: Map<Color, Hue> = shades()
+
+fn shades() -> Map<Color, Hue> {
+  var hues = Map<Color, Hue>()
+  for home in Resident.all {
+    for base in [home.color, blend(home.color, white, 0.2), home.pink] {
+      for percent in 0..12 {
+        hues[blend(base, black, F64(percent) / 100.0)] = Hue { home, is_pink: base == home.pink }
+      }
+    }
+  }
+
+  hues
+}
+
+test "no shade could be from two walls, or be both pink and not" {
+  expect palette.size == 12 * 3 * 12
+}
+
+// A tile that can be seen, by the pixel in its middle.
+pub data Sighting { x: Int, y: Int, color: Color }
+
+pub fn Sighting.is_at(self, at: Point) -> Bool {
+  (F64(@x) - at.x).abs() <= 1.0 and (F64(@y) - at.y).abs() <= 1.0
+}
+
+// Searches the whole frame for tiles. Each is a square of one color, with a dark edge on two sides.
+pub fn tiles_in(frame: Canvas) -> List<Sighting> {
+  var tiles = List<Sighting>()
+  for y in 4..frame.height - 4 {
+    for x in 4..frame.width - 4 {
+      color = frame.pixel(x + 3, y + 3)
+      edge = frame.pixel(x + 4, y + 3)
+      if color == edge or edge != frame.pixel(x + 3, y + 4) { continue }
+      if edge != blend(color, black, 0.18) { continue }
+      if frame.pixel(x, y) == color and frame.pixel(x - 4, y + 3) == color {
+        tiles.push(Sighting { x, y, color })
+      }
+    }
+  }
+
+  tiles
+}
+
+// The middle of each of a loop's pulleys.
+table pulleys(rope: Loop) -> [(Int, Int); 4] {
+  :attic  => [(432, 172), (848, 172), (432, 304), (848, 256)]
+  :upper  => [(848, 280), (432, 436), (848, 436), (432, 544)]
+  :middle => [(432, 568), (848, 568), (432, 676), (848, 700)]
+  :long   => [(432, 832), (848, 832), (432, 700), (848, 304)]
+}
+
+// Where the rope is. It sags by 14 pixels between pulleys, and its strands are 14 pixels apart.
+pub fn rope_at(rope: Loop, place: Place) -> Point {
+  span = min(place.spot / 16, 2)
+  (x0, y0) = pulleys(rope)[span]
+  (x1, y1) = pulleys(rope)[span + 1]
+  along = place.spot - 16 * span
+  sag = 14.0 * (1.0 - F64((along - 8) * (along - 8)) / 64.0)
+  y = F64(y0) + F64((y1 - y0) * along) / 16.0 + sag
+  point(F64(x0 + (x1 - x0) / 16 * along), y + if place.strand is :upper { -7.0 } else { 7.0 })
+}
+
+// The middle of a note that's pegged at a place.
+pub fn note_at(rope: Loop, place: Place) -> Point { rope_at(rope, place) + point(0.0, 9.0) }
+
+pub fn color_at(frame: Canvas, at: Point) -> Color {
+  frame.pixel(at.x.to_int_clamped(0, frame.width - 1), at.y.to_int_clamped(0, frame.height - 1))
+}
+
+// `pegs` is how far each of its two pegs is from its middle, and `patch` is a point of plain cloth.
+data Cut { pegs: Int, patch: (Int, Int), cloth: Color }
+
+table cut_of(garment: Garment) -> Cut {
+  :sheet      => Cut { pegs: 42, patch: (8, 24), cloth: white }
+  :underpants => Cut { pegs: 42, patch: (0, 5), cloth: Resident.uncle.color }
+  :socks      => Cut { pegs: 9, patch: (-10, 17), cloth: blend(Resident.milo.color, white, 0.15) }
+  :shirt      => Cut { pegs: 9, patch: (6, 22), cloth: blend(Resident.dario.color, white, 0.15) }
+  :dress      => Cut { pegs: 9, patch: (0, 32), cloth: blend(Resident.cleo.color, white, 0.15) }
+}
+
+// Says whether the garment hangs from the rope at a point, by a peg on either side of it.
+fn is_hanging(frame: Canvas, garment: Garment, at: Point) -> Bool {
+  Cut { pegs, patch, cloth } = cut_of(garment)
+  for rise in -pegs..=pegs {
+    reach = point(F64(pegs), F64(rise))
+    below = point(F64(patch.0), F64(patch.1) + F64(rise * patch.0) / F64(pegs))
+    if color_at(frame, at - reach) == 0xc98d4b
+        and color_at(frame, at + reach) == 0xc98d4b
+        and color_at(frame, at + below) == cloth {
+      return true
+    }
+  }
+
+  false
+}
+
+// Looks along both strands of a loop for a garment.
+pub fn places_of(frame: Canvas, garment: Garment, rope: Loop) -> List<Place> {
+  Strand.all
+    .flat_map(strand => List.filled_by(49, spot => Place { strand, spot }))
+    .filter(place => is_hanging(frame, garment, rope_at(rope, place)))
+}
