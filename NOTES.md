@@ -26,6 +26,7 @@
 - If no loop joins two people, a note is sent to the balcony nearest its addressee.
 - On the last evening, a note that's still out is handed to its addressee, or if their wall is full,
   to the nearest neighbor with room. The washing is then hauled back into the sun.
+- Before the last frame, a tile that's out of its wall can be hidden by a pigeon or by another note.
 - Frames are evenly spaced from the morning of `--from-day` to the end, and a lone frame shows the
   end. The gossip covers the whole summer either way.
 - Frames replace those of the same name. If the folder has any that wouldn't be replaced, nothing is

@@ -1,4 +1,8 @@
-import ./wall { Cell }
+import ./canvas { Point }
+import ./rigging { Loop }
+import ./viewer { Hue, Sighting }
+import ./wall { Tile }
+import ./pigeon
 
 type Ticks = Int where 0 <= it <= 20 * summer.ticks_per_day
 
@@ -8,29 +12,122 @@ fn summer_after(seed: Int, ticks: Int) -> Summer {
   season
 }
 
-// Looks at the middle of every slot, with the frame's measurements written out afresh.
+// Looks at the middle of every slot.
 fn expect_true_record(season: Summer, frame: Canvas) {
   for owner in Resident.all {
     for slot, held in season.yard.wall(owner).slots {
-      Cell { column, row } = wall.cells[slot]
-      x = if owner.house is :west { 22 + 10 * column } else { 1256 - 10 * column }
-      seen = frame.pixel(x, 108 + 132 * owner.storey + 10 * row)
-      expect seen == (held.map(tile => houses.glaze(tile)) else 0xe0d2b5)
+      (x, y) = viewer.cell_at(owner, wall.cells[slot])
+      expect frame.pixel(x, y) == (held.map(tile => houses.glaze(tile)) else 0xe0d2b5)
     }
   }
+}
+
+fn pegged_notes(season: Summer) -> List<(Point, Tile)> {
+  var notes = List<(Point, Tile)>()
+  for rope in Loop.all {
+    for peg, load in season.yard.line(rope).pegs {
+      :note(note) = load else continue
+      notes.push((viewer.note_at(rope, season.yard.line(rope).place(peg)), note.tile))
+    }
+  }
+
+  notes
+}
+
+fn cross_off(edit seen: List<Sighting>, tile: Tile, is_there: fn(Sighting) -> Bool) -> Bool {
+  at = seen.find_where(one => one.color == houses.glaze(tile) and is_there(one)) else return false
+  _ = seen.remove(at)
+  true
+}
+
+// Matches the tiles in a frame with the courtyard's, one for one. A tile that's out of its wall may
+// be missing, but only if a pigeon or another note is close enough to be in front of it.
+fn expect_every_tile_once(season: Summer, frame: Canvas) {
+  expect_true_record(season, frame)
+  seen = viewer.tiles_in(frame)
+  var loose = seen.filter(one => 338 <= one.x < 942 or one.y < 104)
+  expect seen.size - loose.size == season.yard.walls.sum(wall => wall.count(_ => true))
+
+  necks = viewer.pigeon_necks(frame)
+  notes = pegged_notes(season)
+  for (at, tile) in notes {
+    expect cross_off(edit loose, tile, one => one.is_at(at))
+      or necks.any(neck => (neck - at).length() < 32.0)
+      or notes.count(((other, _)) => (other - at).length() < 18.0) > 1
+  }
+
+  are_pigeons_together = necks.all(neck => (neck - necks[0]).length() < 48.0)
+  var hidden = 0
+  for held in season.yard.beaks {
+    note = held else continue
+    if not cross_off(edit loose, note.tile, one => one.is_in_beak(necks)) { hidden += 1 }
+  }
+
+  expect not necks.is_empty() and hidden <= Int(are_pigeons_together)
+  expect loose == []
+}
+
+fn colors_in(frame: Canvas) -> List<canvas.Color> {
+  viewer.tiles_in(frame).map(one => one.color).sorted()
 }
 
 test "the last frame shows all 3,840 tiles, each in its place" {
   var season = summer_after(each(1..=3), each(1, 7, 60) * summer.ticks_per_day)
   _ = season.end()
   expect season.yard.walls.sum(wall => wall.count(_ => true)) == 3840
-  expect_true_record(season, paint(season, 1.0, "Day 60", "The end."))
+  frame = paint(season, 1.0, "Day 60", "The end.")
+  expect_true_record(season, frame)
+  expect viewer.tiles_in(frame).size == 3840
 }
 
 test "nothing ever hides a wall's tiles" (seed: Int, ticks: Ticks) {
   set_time_limit(120s)
   season = summer_after(seed, ticks)
   expect_true_record(season, paint(season, 0.5, "", ""))
+}
+
+test "a frame has each tile once, in its wall, on its peg or in its beak" (
+  seed: Int,
+  ticks: Ticks,
+  awaits_theft: Bool,
+) {
+  set_time_limit(120s)
+  var season = summer_after(seed, ticks)
+  while awaits_theft and season.yard.beaks.all(held => held is none) { _ = season.step() }
+  expect_every_tile_once(season, paint(season, 0.5, "", ""))
+}
+
+test "a tile can be followed from its peg to a pigeon's beak, and on to a wall" {
+  set_time_limit(120s)
+  bird = each(Bird.all)
+  var scout = summer_after(1, 30 * summer.ticks_per_day)
+  while scout.yard.beaks[Int(bird)] is none { _ = scout.step() }
+
+  var season = summer_after(1, scout.tick - 4)
+  for since_theft in -4..=pigeon.flight_ticks {
+    expect (season.yard.beaks[Int(bird)] is not none) == (0 <= since_theft < pigeon.flight_ticks)
+    expect_every_tile_once(season, paint(season, 0.5, "", ""))
+    _ = season.step()
+  }
+}
+
+// This asks nothing of the courtyard but to pick the moment.
+test "in mid-summer, with tiles on pegs and in both beaks, a frame has the tiles of the first" {
+  var season = summer_after(1, 30 * summer.ticks_per_day)
+  while season.yard.beaks.any(held => held is none) { _ = season.step() }
+  for _ in 0..4 { _ = season.step() }
+  expect pegged_notes(season).size >= 5 and season.yard.beaks.all(held => held is not none)
+
+  colors = colors_in(paint(season, 0.5, "", ""))
+  expect colors.size == 3840
+  expect colors == colors_in(paint(Summer(1), 0.0, "", ""))
+}
+
+test "a tile is a shade of its first owner's color, or of their pink" {
+  home = each(Resident.all)
+  for tile in wall.Wall(home).slots.filter_map(held => held) {
+    expect viewer.palette.get(houses.glaze(tile)) == Hue { home, is_pink: tile.is_pink() }
+  }
 }
 
 test "a tile's color says whose it was" {

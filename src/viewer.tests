@@ -5,6 +5,7 @@ import ./canvas { Canvas, Color, Point, black, blend, point, white }
 import ./cast { Resident }
 import ./line { Garment, Place, Strand }
 import ./rigging { Loop }
+import ./wall { Cell }
 
 // All that a tile's color tells.
 pub data Hue { home: Resident, is_pink: Bool }
@@ -112,4 +113,27 @@ pub fn places_of(frame: Canvas, garment: Garment, rope: Loop) -> List<Place> {
   Strand.all
     .flat_map(strand => List.filled_by(49, spot => Place { strand, spot }))
     .filter(place => is_hanging(frame, garment, rope_at(rope, place)))
+}
+
+// Finds the pigeons, by every pixel of the green on their necks.
+pub fn pigeon_necks(frame: Canvas) -> List<Point> {
+  var necks = List<Point>()
+  for y in 0..frame.height {
+    for x in 0..frame.width {
+      if frame.pixel(x, y) == 0x4f9a8c { necks.push(point(F64(x), F64(y))) }
+    }
+  }
+
+  necks
+}
+
+// A tile in a beak is level with the pigeon's neck, and 12 pixels ahead of it.
+pub fn Sighting.is_in_beak(self, necks: [Point]) -> Bool {
+  necks.any(neck => @is_at(neck + point(12.0, 0.0)) or @is_at(neck - point(12.0, 0.0)))
+}
+
+// The middle of a cell in a wall. The east house is the mirror image of the west one.
+pub fn cell_at(owner: Resident, cell: Cell) -> (Int, Int) {
+  x = if owner.house is :west { 22 + 10 * cell.column } else { 1256 - 10 * cell.column }
+  (x, 108 + 132 * owner.storey + 10 * cell.row)
 }
