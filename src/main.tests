@@ -1,5 +1,8 @@
 // These tests run the real main on a simulated machine.
 import server/scenarios { CommandResult, read_file_bytes, run_command }
+import ./canvas { Canvas }
+import ./cast { Resident }
+import ./viewer { Hue }
 
 fn with_tool(scene: fn()) {
   scenarios.run(main, autostart: false, files: [("a-file", "")], scene)
@@ -23,6 +26,33 @@ test "it prints the gossip, and then an account of the walls" with scenarios {
     (news, some(account)) = printed.cut_text("\n\n") else panic("there's no account")
     expect news.lines().all(line => line.starts_with("Day ")) and news.contains(" falls for ")
     expect account.starts_with("Wall of") and account.ends_with(" by pigeon.\n")
+  })
+}
+
+fn saved_frame(frame: Int) -> Canvas {
+  viewer.from_ppm(read_file_bytes("frames/frame-{frame.zero_pad(4)}.ppm") else panic("no frame"))
+}
+
+// Writes a wall's row of the account, from the picture alone.
+fn row_seen(frame: Canvas, owner: Resident) -> Text {
+  hues = viewer.hues_in_wall(frame, owner)
+  counts = Resident.all.map(home => hues.count(hue => hue == Hue { home, is_pink: false }))
+    + [hues.count(hue => hue.is_pink)]
+
+  "{owner.title} {viewer.sweetheart_of(frame, owner)?.title else "-"} "
+    + counts.map(count => if count == 0 { "." } else { "{count}" }).join(" ")
+}
+
+test "the account says what the last frame shows" with scenarios {
+  arguments = each("--days 1", "--seed 2 --days 12", "--seed 3", "--seed -4 --days 400")
+  with_tool(() => {
+    printed = run_command("{arguments} --frames 2").stdout
+    rows = printed.lines().last_items(15)[..13].map(row => row.words().list().join(" "))
+    last = saved_frame(1)
+    expect rows[0]
+      == "Wall of Loves Ada Bruno Cleo Dario Elio Fede Nonna Gilda Uncle Ines Lupe Milo Pink"
+    expect rows[1..] == Resident.all.map(owner => row_seen(last, owner))
+    expect Resident.all.sum(owner => viewer.hues_in_wall(last, owner).size) == 3840
   })
 }
 

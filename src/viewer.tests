@@ -7,6 +7,18 @@ import ./line { Garment, Place, Strand }
 import ./rigging { Loop }
 import ./wall { Cell }
 
+pub fn from_ppm(ppm: [u8]) -> Canvas {
+  pixels = ppm.strip_prefix("P6\n1280 1024\n255\n") else panic("that isn't a frame")
+  expect pixels.size == 1280 * 1024 * 3
+  var frame = Canvas(1280, 1024)
+  for at in 0..1280 * 1024 {
+    color = u32(pixels[3 * at]) * 0x10000 + u32(pixels[3 * at + 1]) * 0x100 + pixels[3 * at + 2]
+    frame.rect(at % 1280, at / 1280, 1, 1, color)
+  }
+
+  frame
+}
+
 // All that a tile's color tells.
 pub data Hue { home: Resident, is_pink: Bool }
 
@@ -136,4 +148,19 @@ pub fn Sighting.is_in_beak(self, necks: [Point]) -> Bool {
 pub fn cell_at(owner: Resident, cell: Cell) -> (Int, Int) {
   x = if owner.house is :west { 22 + 10 * cell.column } else { 1256 - 10 * cell.column }
   (x, 108 + 132 * owner.storey + 10 * cell.row)
+}
+
+// The hue of each tile in a wall.
+pub fn hues_in_wall(frame: Canvas, owner: Resident) -> List<Hue> {
+  List.filled_by(32 * 12, at => Cell { column: at % 32, row: at / 32 }).filter_map(cell => {
+    (x, y) = cell_at(owner, cell)
+    is_window = 13 <= cell.column <= 18 and 3 <= cell.row <= 8
+    if is_window { none } else { palette.get(frame.pixel(x, y)) }
+  })
+}
+
+// Whose color is in a resident's thought bubble, if they have one and aren't leaning out to haul.
+pub fn sweetheart_of(frame: Canvas, who: Resident) -> Resident? {
+  color = frame.pixel(if who.house is :west { 411 } else { 868 }, 141 + 132 * who.storey)
+  Resident.all.first_where(other => other.color == color)
 }
