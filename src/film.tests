@@ -1,3 +1,5 @@
+import ./diary { diary_until }
+
 type Few = u32 where 1 <= it <= 700
 
 fn ticks(schedule: Schedule) -> List<Int> {
@@ -25,6 +27,29 @@ test "a seed tells the same story, however many frames are taken" (seed: Int, fr
 }
 
 expect story(1, 1) != story(2, 1)
+
+type Days = u32 where 1 <= it <= 6
+type Handful = u32 where 1 <= it <= 7
+
+test "each frame stops the same summer, and each delivery has the day that it was made on" (
+  seed: Int,
+  from_day: Days,
+  days_shown: Days,
+  frames: Handful,
+) {
+  days = from_day + days_shown - 1
+  var film = Film(seed, Schedule { days, from_day, frames }), told = List<(Int, Delivery)>()
+  for frame in 0..frames {
+    film.wind_to(frame, (day, delivery) => told.push((day, delivery)))
+
+    ticks_shown = Int(days_shown) * 300
+    into = if frames == 1 { ticks_shown } else { ticks_shown * frame / (frames - 1) }
+    plain = diary_until(seed, days, (from_day - 1) * 300 + into)
+    expect told == plain.told
+    expect film.season.yard == plain.season.yard and film.season.hearts == plain.season.hearts
+    expect film.day() == if frame == frames - 1 { days } else { from_day + into / 300 }
+  }
+}
 
 test "a stray is any frame that wouldn't be replaced" {
   schedule = Schedule { days: 1, from_day: 1, frames: 3 }

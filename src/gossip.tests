@@ -1,3 +1,5 @@
+import ./canvas { Canvas, white }
+import ./lettering
 import ./line { Note }
 import ./wall { Tile, Wall }
 
@@ -43,6 +45,23 @@ test "the grandmother's pink is news now and then" {
   expect gossip.summary()
     == "50 delivered, 49 to the wrong balcony, 1 put down to the wrong sender, 0 by pigeon."
   expect gossip.last_word() == "The end. Tiles delivered: 50. To the wrong balcony: 49."
+}
+
+// A character that has no letter would end the program.
+test "every romance can be lettered, and fits in a caption beside a five-digit date" {
+  var paper = Canvas(1, 1)
+  (from, to) = (each(Resident.all), each(Resident.all))
+  for receiver in Resident.all {
+    for supposed in [from, to] {
+      for by_pigeon in [false, true] {
+        var gossip = Gossip()
+        got = Delivery { ..delivery(from, to, receiver, supposed), by_pigeon, is_new_love: true }
+        news = gossip.hear(got) else panic("a new love is news")
+        lettering.write(edit paper, 0, 0, news, white)
+        expect 14 + lettering.width("Day 99999") + 20 + lettering.width(news) <= 1280
+      }
+    }
+  }
 }
 
 test "the account has a row for each wall" {

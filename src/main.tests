@@ -2,6 +2,7 @@
 import server/scenarios { CommandResult, read_file_bytes, run_command }
 import ./canvas { Canvas }
 import ./cast { Resident }
+import ./diary { diary_until }
 import ./viewer { Hue }
 
 fn with_tool(scene: fn()) {
@@ -53,6 +54,43 @@ test "the account says what the last frame shows" with scenarios {
       == "Wall of Loves Ada Bruno Cleo Dario Elio Fede Nonna Gilda Uncle Ines Lupe Milo Pink"
     expect rows[1..] == Resident.all.map(owner => row_seen(last, owner))
     expect Resident.all.sum(owner => viewer.hues_in_wall(last, owner).size) == 3840
+  })
+}
+
+test "each piece of gossip has its own day, and the totals count every delivery" with scenarios {
+  seed = each(1, 7)
+  told = diary_until(seed, 30, 30 * 300).told
+  var talk = Gossip(), news = List<Text>()
+  for (day, got) in told {
+    if talk.hear(got) is some(sentence) { news.push("Day {day}: {sentence}") }
+  }
+
+  all = told.map(((_, got)) => got)
+  totals = "{all.size.with_commas()} delivered, "
+    + "{all.count(got => got.receiver != got.note.to)} to the wrong balcony, "
+    + "{all.count(got => got.supposed != got.note.from)} put down to the wrong sender, "
+    + "{all.count(got => got.by_pigeon)} by pigeon."
+
+  schedule = each("--frames 1", "--frames 3 --from-day 29")
+  with_tool(() => {
+    lines = run_command("--seed {seed} --days 30 {schedule}").stdout.lines().map(line => "{line}")
+    expect news.size >= 5 and lines[..lines.size - 16] == news
+    expect lines.last() == totals
+  })
+}
+
+test "each saved frame shows its own moment, under the date and the latest gossip" with scenarios {
+  with_tool(() => {
+    expect run_command("--seed 2 --days 14 --from-day 12 --frames 3").exit_code == 0
+    for frame, (ticks, date) in [(3300, "Day 12"), (3750, "Day 13"), (4200, "Day 14")] {
+      plain = diary_until(2, 14, ticks)
+      var talk = Gossip()
+      latest = plain.told.filter_map(((_, got)) => talk.hear(got)).last() else panic("no gossip")
+      caption = if frame == 2 { talk.last_word() } else { latest }
+      is_same =
+        saved_frame(frame) == picture.paint(plain.season, F64(ticks) / 4200.0, date, caption)
+      expect is_same  // Two frames are too large to print.
+    }
   })
 }
 

@@ -138,3 +138,14 @@ test "a tile's color says whose it was" {
     }
   }
 }
+
+test "the date and the caption are lettered along the bottom" {
+  frame = paint(Summer(1), 0.0, "Day 7", "Ada loves Bruno.")
+  var band = Canvas(1280, 33)
+  band.rect(0, 0, 1280, 33, 0x33262b)
+  lettering.write(edit band, 14, 10, "Day 7", 0xffa6c9)
+  lettering.write(edit band, 94, 10, "Ada loves Bruno.", 0xfff4e0)
+  for y in 0..33 {
+    for x in 0..1280 { expect frame.pixel(x, 991 + y) == band.pixel(x, y) }
+  }
+}
