@@ -17,11 +17,38 @@ pub type Courtyard {
   claim every method {
     every tile: Tile { @copies(tile) == (old self).copies(tile) }
   }
+  // A garment stays on its peg, and no new one appears.
+  claim every method {
+    every rope: Loop { has_same_washing((old self).line(rope), @line(rope)) }
+  }
+
+spec fn has_same_washing(was: Line, now: Line) -> Bool {
+  now.pegs.size == was.pegs.size and every peg in 0..was.pegs.size {
+    if was.pegs[peg] is :laundry(_) or now.pegs[peg] is :laundry(_) {
+      now.pegs[peg] == was.pegs[peg]
+    }
+  }
+}
+
+// No peg of any loop has moved.
+pub spec fn are_still(was: Courtyard, now: Courtyard) -> Bool {
+  every rope: Loop { line.is_still(was.line(rope), now.line(rope)) }
+}
 
 pub spec fn Courtyard.copies(self, tile: Tile) -> Int {
   @walls.sum(wall => wall.copies(tile))
     + @lines.sum(line => line.copies(tile))
     + @beaks.count(held => held is some(note) and note.tile == tile)
+}
+
+// Every peg but one holds what it did, so nothing slides along a rope by itself.
+spec fn keeps_loads(was: Courtyard, now: Courtyard, changed: Carrier) -> Bool {
+  every rope: Loop {
+    every peg in 0..was.line(rope).pegs.size {
+      changed is :peg(on, at) and on == rope and at == peg
+        or now.line(rope).pegs.get(peg) == was.line(rope).pegs[peg]
+    }
+  }
 }
 
 pub fn Courtyard.new() -> Courtyard {
@@ -52,16 +79,26 @@ pub fn Courtyard.send(edit self, from: Resident, slot: Slot, to: Resident, rope:
     and note.to == to
     and (old self).wall(from).slots[slot] == note.tile
   claim @wall(from).slots[slot] is none
+  claim are_still(old self, self) and keeps_loads(old self, self, :peg(rope, peg))
 
   tile = @walls[Int(from)].pry(slot)
   @lines[Int(rope)].hang(peg, :note(Note { tile, from, to }))
 }
 
-pub fn Courtyard.haul(edit self, rope: Loop, way: Way) { @lines[Int(rope)].haul(way) }
+pub fn Courtyard.haul(edit self, rope: Loop, way: Way) {
+  claim line.is_hauled((old self).line(rope), @line(rope), way)
+  claim @line(rope).pegs == (old self).line(rope).pegs
+  claim every other: Loop {
+    if other != rope { @line(other) == (old self).line(other) }
+  }
+
+  @lines[Int(rope)].haul(way)
+}
 
 // Moves a note from its peg to a pigeon's empty beak.
 pub fn Courtyard.snatch(edit self, bird: Bird, rope: Loop, peg: Int) {
   require @beaks[Int(bird)] is none
+  claim are_still(old self, self) and keeps_loads(old self, self, :peg(rope, peg))
 
   @beaks[Int(bird)] = @lines[Int(rope)].unpeg(peg)
 }
@@ -92,6 +129,7 @@ pub fn Courtyard.receive(edit self, receiver: Resident, carrier: Carrier) -> Not
   proved require @wall(receiver).has_room()
   claim (old self).note_on(carrier) == result and @note_on(carrier) is none
   claim is_cemented((old self).wall(receiver), @wall(receiver), result.tile)
+  claim are_still(old self, self) and keeps_loads(old self, self, carrier)
 
   note = match carrier {
     :peg(rope, peg) => @lines[Int(rope)].unpeg(peg)

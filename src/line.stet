@@ -78,6 +78,17 @@ pub spec fn moves_once(from: Place, to: Place, way: Way, length: Int) -> Bool {
   }
 }
 
+pub spec fn is_hauled(was: Line, now: Line, way: Way) -> Bool {
+  now.length == was.length and every peg in 0..was.pegs.size {
+    moves_once(was.place(peg), now.place(peg), way, was.length)
+  }
+}
+
+// No peg has moved, though notes may have been hung or taken in.
+pub spec fn is_still(was: Line, now: Line) -> Bool {
+  now.length == was.length and now.turn == was.turn
+}
+
 pub fn Line.haul(edit self, way: Way) {
   claim @pegs == old @pegs and @length == old @length
   claim every peg in 0..@pegs.size { moves_once((old self).place(peg), @place(peg), way, @length) }

@@ -81,13 +81,34 @@ pub fn Summer.hauler(self, rope: Loop) -> Resident? { @queues[Int(rope)].hauling
 
 // Runs one tick, and returns what was delivered in it.
 pub fn Summer.step(edit self) -> List<Delivery> {
+  claim every rope: Loop { moves_as_one((old @yard).line(rope), @yard.line(rope)) }
+
   var deliveries = List<Delivery>()
   for bird in Bird.all {
+    invariant courtyard.are_still(old @yard, @yard)
+
     if @fly(bird) is some(delivery) { deliveries.push(delivery) }
   }
 
-  for rope in Loop.all { deliveries.append(@work(rope)) }
-  for writer in Resident.all { @consider_writing(writer) }
+  for at, rope in Loop.all {
+    invariant every other: Loop {
+      if Int(other) < at {
+        moves_as_one((old @yard).line(other), @yard.line(other))
+      } else {
+        line.is_still((old @yard).line(other), @yard.line(other))
+      }
+    }
+
+    deliveries.append(@work(rope))
+  }
+
+  spec hauled = @yard
+  for writer in Resident.all {
+    invariant courtyard.are_still(hauled, @yard)
+
+    @consider_writing(writer)
+  }
+
   for item in rigging.washing { @consider_washing(item) }
 
   @tick += 1
@@ -96,6 +117,11 @@ pub fn Summer.step(edit self) -> List<Delivery> {
   }
 
   deliveries
+}
+
+// Either no peg has moved, or they have all moved by one place, the same way round the loop.
+spec fn moves_as_one(was: Line, now: Line) -> Bool {
+  line.is_still(was, now) or line.is_hauled(was, now, :out) or line.is_hauled(was, now, :back)
 }
 
 // On the last evening the lines are cleared by hand, so that every tile is in a wall, and the
@@ -134,6 +160,8 @@ fn Summer.last_receiver(self, note: Note) -> Resident {
 }
 
 fn Summer.consider_writing(edit self, writer: Resident) {
+  claim courtyard.are_still(old @yard, @yard)
+
   to = letters.addressee(@hearts[Int(writer)], @yard.walls[Int(writer)], edit @rng) else return
   route = letters.route(writer, to)
   if @queues[Int(route.on)].waiting.count(turn => turn.who == writer) >= most_turns { return }
@@ -162,6 +190,11 @@ fn Summer.consider_washing(edit self, item: rigging.Washing) {
 }
 
 fn Summer.work(edit self, rope: Loop) -> List<Delivery> {
+  claim moves_as_one((old @yard).line(rope), @yard.line(rope))
+  claim every other: Loop {
+    if other != rope { line.is_still((old @yard).line(other), @yard.line(other)) }
+  }
+
   edit queue = @queues[Int(rope)]
   if queue.pause > 0 {
     queue.pause -= 1
@@ -186,6 +219,8 @@ fn Summer.work(edit self, rope: Loop) -> List<Delivery> {
 
 // When a loop stops, everyone on it takes in the notes within their reach, other than their own.
 fn Summer.stop(edit self, rope: Loop, hauler: Resident) -> List<Delivery> {
+  claim courtyard.are_still(old @yard, @yard)
+
   var deliveries = List<Delivery>()
   for peg in 0..@yard.line(rope).pegs.size {
     :note(note) = @yard.line(rope).pegs[peg] else continue
@@ -209,6 +244,8 @@ fn within_reach(rope: Loop, spot: Int) -> Resident? {
 
 // Moves a pigeon on. Where it lands, it snatches a note or drops one, and then takes off again.
 fn Summer.fly(edit self, bird: Bird) -> Delivery? {
+  claim courtyard.are_still(old @yard, @yard)
+
   @flights[Int(bird)].elapsed += 1
   if @flights[Int(bird)].elapsed < pigeon.flight_ticks { return none }
 
@@ -246,6 +283,7 @@ fn Summer.deliver(edit self, receiver: Resident, carrier: Carrier, hauler: Resid
   claim result.receiver == receiver and (old @yard).note_on(carrier) == result.note
   claim courtyard.is_cemented((old @yard).wall(receiver), @yard.wall(receiver), result.note.tile)
   claim is_taken_to_heart((old self).heart(receiver), @heart(receiver), result.supposed)
+  claim courtyard.are_still(old @yard, @yard)
 
   note = @yard.receive(receiver, carrier)
   var clues = Clues { tile: note.tile, hauler }
