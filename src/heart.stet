@@ -102,12 +102,15 @@ fn Heart.would_fall_for(self, other: Resident) -> Bool {
 // Crosses off the oldest reply that's owed.
 pub fn Heart.replied(edit self) {
   require not @owed.is_empty()
+  claim @owed == (old @owed)[1..]
 
   _ = @owed.remove(0)
 }
 
 // Fondness fades each night, so an old flame can be displaced. The flirt forgets fastest.
 pub fn Heart.sleep(edit self) {
+  claim @owed == old @owed
+
   percent = if temperament_of(@owner) is :flirt { 35 } else { 10 }
   for edit fondness in @fondness { fondness -= fondness * percent / 100 }
 }

@@ -31,6 +31,7 @@ table promptness(temperament: Temperament) -> F64 {
 // those, the flirt writes to anyone, and the others only to a sweetheart.
 pub fn addressee(heart: Heart, wall: Wall, edit rng: Rng) -> Resident? {
   claim if result is some(to) and not heart.owed.is_empty() { to == heart.owed[0] }
+  claim if heart.owner is :nonna and heart.owed.is_empty() { result is none }
 
   temperament = temperament_of(heart.owner)
   if heart.owed.first() is some(owed) {

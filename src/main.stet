@@ -2,9 +2,18 @@
 import cli
 import error
 import io
+import ./courtyard
 import ./film { Count, Film, Schedule }
 import ./gossip { Gossip }
+import ./heart
 import ./picture
+import ./summer
+
+// Every note is sent by one function and delivered by another, so their claims cover them all.
+claim never uses courtyard.Courtyard.send except [summer.Summer.consider_writing]
+claim never uses heart.Heart.replied except [summer.Summer.consider_writing]
+claim never uses courtyard.Courtyard.receive except [summer.Summer.deliver]
+claim never uses heart.Heart.receive except [summer.Summer.deliver]
 
 // Simulates a summer of love notes in a mosaic courtyard, saves it as PPM frames, and prints the
 // gossip.

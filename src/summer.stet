@@ -59,6 +59,8 @@ pub type Summer {
   queues: List<Queue>,
   rng: Rng,
 }
+  claim @hearts.size == Resident.all.size
+  claim every owner: Resident { @hearts[Int(owner)].owner == owner }
   claim every method {
     every tile: Tile { @yard.copies(tile) == (old @yard).copies(tile) }
   }
@@ -106,7 +108,7 @@ pub fn Summer.step(edit self) -> List<Delivery> {
   for writer in Resident.all {
     invariant courtyard.are_still(hauled, @yard)
 
-    @consider_writing(writer)
+    _ = @consider_writing(writer)
   }
 
   for item in rigging.washing { @consider_washing(item) }
@@ -152,6 +154,10 @@ pub fn Summer.end(edit self) -> List<Delivery> {
 // A last note goes to its addressee, or if their wall is full, to the nearest who has room.
 fn Summer.last_receiver(self, note: Note) -> Resident {
   claim @yard.wall(result).has_room()
+  claim if @yard.wall(note.to).has_room() { result == note.to }
+  claim every other: Resident {
+    if @yard.wall(other).has_room() { result.distance_to(note.to) <= other.distance_to(note.to) }
+  }
 
   Resident.all
       .filter(resident => @yard.wall(resident).has_room())
@@ -159,20 +165,42 @@ fn Summer.last_receiver(self, note: Note) -> Resident {
     else panic("the walls have more slots than there are tiles")
 }
 
-fn Summer.consider_writing(edit self, writer: Resident) {
+// Returns the note, if one is sent, so that the claims can say what it is.
+fn Summer.consider_writing(edit self, writer: Resident) -> Note? {
   claim courtyard.are_still(old @yard, @yard)
+  claim if result is none { @yard == old @yard and @hearts == old @hearts }
+  claim if result is some(note) {
+    note.from == writer
+      and (old @yard).wall(writer).slots.has(note.tile)
+      and any rope: Loop { @yard.line(rope).pegs.has(:note(note)) }
+  }
 
-  to = letters.addressee(@hearts[Int(writer)], @yard.walls[Int(writer)], edit @rng) else return
+  // The oldest reply is crossed off only when a note has gone to that person.
+  claim if result is some(note) {
+    was = (old self).heart(writer).owed
+    if was.is_empty() {
+      writer is not :nonna and @heart(writer).owed.is_empty()
+    } else {
+      was == [note.to] + @heart(writer).owed
+    }
+  }
+
+  claim every other: Resident {
+    if other != writer { @heart(other) == (old self).heart(other) }
+  }
+
+  to = letters.addressee(@hearts[Int(writer)], @yard.walls[Int(writer)], edit @rng) else return none
   route = letters.route(writer, to)
-  if @queues[Int(route.on)].waiting.count(turn => turn.who == writer) >= most_turns { return }
-  peg = bare_peg_at(@yard.line(route.on), route.from_spot) else return
-  slot =
-    letters.choose_slot(@hearts[Int(writer)], @yard.walls[Int(writer)], to, edit @rng) else return
+  if @queues[Int(route.on)].waiting.count(turn => turn.who == writer) >= most_turns { return none }
+  peg = bare_peg_at(@yard.line(route.on), route.from_spot) else return none
+  slot = letters.choose_slot(@hearts[Int(writer)], @yard.walls[Int(writer)], to, edit @rng)
+    else return none
 
   @yard.send(writer, slot, to, route.on, peg)
   not_before = @tick + @rng.below(shyness(temperament_of(writer)))
   @queues[Int(route.on)].waiting.push(Turn { who: writer, peg, spot: route.to_spot, not_before })
   if not @heart(writer).owed.is_empty() { @hearts[Int(writer)].replied() }
+  @yard.note_on(:peg(route.on, peg))
 }
 
 fn bare_peg_at(line: Line, spot: Int) -> Int? {
@@ -283,6 +311,10 @@ fn Summer.deliver(edit self, receiver: Resident, carrier: Carrier, hauler: Resid
   claim result.receiver == receiver and (old @yard).note_on(carrier) == result.note
   claim courtyard.is_cemented((old @yard).wall(receiver), @yard.wall(receiver), result.note.tile)
   claim is_taken_to_heart((old self).heart(receiver), @heart(receiver), result.supposed)
+  claim every other: Resident {
+    if other != receiver { @heart(other) == (old self).heart(other) }
+  }
+
   claim courtyard.are_still(old @yard, @yard)
 
   note = @yard.receive(receiver, carrier)
