@@ -1,5 +1,6 @@
 // Runs a summer, and stops it at even intervals to take frames.
 import ./summer { Delivery, Summer, ticks_per_day }
+import ./wall { Tile }
 
 pub type Count = u32 where it >= 1
 
@@ -13,6 +14,11 @@ pub fn Schedule.tick_of(self, frame: Int) -> Int {
   require 0 <= frame < @frames
   claim 0 <= result <= @last_tick()
   claim (result == @last_tick()) == (frame == @frames - 1)
+  claim if frame < @frames - 1 {
+    result == (@from_day - 1) * 300 + (@days - @from_day + 1) * 300 * frame / (@frames - 1)
+  } else {
+    result == @days * 300
+  }
 
   if frame == @frames - 1 { return @last_tick() }
   first = (Int(@from_day) - 1) * ticks_per_day
@@ -21,12 +27,35 @@ pub fn Schedule.tick_of(self, frame: Int) -> Int {
 
 pub type Film { pub readonly schedule: Schedule, pub readonly season: Summer }
 
-pub fn Film.new(seed: Int, schedule: Schedule) -> Film { Film { schedule, season: Summer(seed) } }
+pub fn Film.new(seed: Int, schedule: Schedule) -> Film {
+  claim identical(result.season, Summer(seed)) and result.schedule == schedule
+
+  Film { schedule, season: Summer(seed) }
+}
 
 // Runs the summer up to a frame, and passes on each delivery with the day that it's made on.
 pub fn Film.wind_to(edit self, frame: Int, observe: fn(Int, Delivery)) {
+  claim every tile: Tile { @season.yard.copies(tile) == (old @season).yard.copies(tile) }
+
+  // By the last frame, every tile is in a wall.
+  claim if frame == @schedule.frames - 1 {
+    every tile: Tile {
+      @season.yard.walls.sum(wall => wall.copies(tile)) == (old @season).yard.copies(tile)
+    }
+  }
+
+  // Taking a frame does nothing to the summer but let it run.
+  claim if frame < @schedule.frames - 1 {
+    identical(@season, after_ticks(old @season, @schedule.tick_of(frame) - (old @season).tick))
+  } else {
+    identical(@season, ended(after_ticks(old @season, @schedule.last_tick() - (old @season).tick)))
+  }
+
   until = @schedule.tick_of(frame)
   while @season.tick < until {
+    invariant identical(@season, after_ticks(old @season, @season.tick - (old @season).tick))
+    invariant (old @season).tick <= @season.tick <= max(until, (old @season).tick)
+
     day = @day()
     for delivery in @season.step() { observe(day, delivery) }
   }
@@ -34,6 +63,32 @@ pub fn Film.wind_to(edit self, frame: Int, observe: fn(Int, Delivery)) {
   if until == @schedule.last_tick() {
     for delivery in @season.end() { observe(@schedule.days, delivery) }
   }
+}
+
+// A claim can't make a call that edits its argument, so these two make it on a copy.
+fn stepped(take season: Summer) -> Summer {
+  _ = season.step()
+  season
+}
+
+fn ended(take season: Summer) -> Summer {
+  _ = season.end()
+  season
+}
+
+spec fn after_ticks(season: Summer, ticks: Int) -> Summer {
+  if ticks <= 0 { season } else { stepped(after_ticks(season, ticks - 1)) }
+}
+
+// Stopping for a frame on the way makes no difference.
+pub proof fn stops_are_unseen(season: Summer, first: Int, second: Int) {
+  require first >= 0, second >= 0
+  claim identical(
+    after_ticks(after_ticks(season, first), second),
+    after_ticks(season, first + second),
+  )
+
+  if second > 0 { stops_are_unseen(season, first, second - 1) }
 }
 
 pub fn Film.day(self) -> Int { min(@season.tick / ticks_per_day + 1, Int(@schedule.days)) }

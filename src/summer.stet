@@ -84,6 +84,7 @@ pub fn Summer.hauler(self, rope: Loop) -> Resident? { @queues[Int(rope)].hauling
 // Runs one tick, and returns what was delivered in it.
 pub fn Summer.step(edit self) -> List<Delivery> {
   claim every rope: Loop { moves_as_one((old @yard).line(rope), @yard.line(rope)) }
+  claim @tick == old @tick + 1
 
   var deliveries = List<Delivery>()
   for bird in Bird.all {
