@@ -38,6 +38,17 @@ test "a note is aimed at its addressee whenever a loop joins the two" {
   }
 }
 
+test "if no loop joins two people, a note is aimed at the balcony nearest its addressee" {
+  from = each(Resident.all)
+  to = each(Resident.all)
+  found = route(from, to)
+  target = found.on.stops()[found.to_spot / 16]
+  for other in rigging.neighbors_of(from) {
+    expect ((target.storey - to.storey).abs(), target.house != to.house)
+      <= ((other.storey - to.storey).abs(), other.house != to.house)
+  }
+}
+
 expect route(:ada, :milo).to_spot == Loop.attic.spot_of(:dario)
 
 test "pink is for someone you're very fond of" {

@@ -45,6 +45,115 @@ test "a note stays on the line if the wall it reaches is full" {
   expect summer.yard.line(:attic).pegs[0] is :note(_)
 }
 
+// Moves tiles straight from one wall to another, which nobody takes to heart.
+fn Summer.hand_over(edit self, from: Resident, to: Resident, count: Int) {
+  for slot in 100..100 + count {
+    @yard.send(from, slot, to, :attic, 0)
+    _ = @yard.receive(to, :peg(:attic, 0))
+  }
+}
+
+table stretch_of(resident: Resident) -> Int {
+  :ada or :bruno or :lupe or :milo => 0
+  :dario or :nonna                 => 3
+  _                                => 2
+}
+
+test "when a loop stops, a note is taken by whoever can reach it, unless they sent it" {
+  rope = each(Loop.all)
+  sender = each(rope.stops()[..2])  // If a couple is on the loop, it's one of them.
+  fresh = Summer(1)
+  for peg, load in fresh.yard.line(rope).pegs {
+    if load is not :bare { continue }
+    var summer = copy fresh
+    summer.yard.send(sender, 40, :ines, rope, peg)
+
+    spot = min(peg, 97 - peg)
+    nearest = rope.stops()[(spot + 8) / 16]
+    is_taken = nearest != sender and min(spot % 16, 16 - spot % 16) <= stretch_of(nearest)
+    expect summer.stop(rope, sender).map(got => got.receiver)
+      == if is_taken { [nearest] } else { [] }
+  }
+}
+
+test "the faithful leave a stranger's tile on the line, until their wall has 44 gaps" {
+  var summer = Summer(1)
+  gaps = each(43, 44)
+  summer.hand_over(:bruno, :milo, gaps - 28)
+  summer.post(:cleo, :bruno)
+  expect summer.work_for(:attic, 100).map(got => got.receiver)
+    == if gaps == 44 { [Resident.bruno] } else { [] }
+}
+
+test "the faithful take back a tile of their own" {
+  var summer = Summer(1)
+  summer.hand_over(:bruno, :cleo, 1)
+  summer.yard.send(:cleo, 0, :bruno, :attic, 16)
+  expect summer.stop(:attic, :cleo).map(got => got.receiver) == [:bruno]
+}
+
+test "every delivery of a summer follows the rules" (seed: Int) {
+  var summer = Summer(seed), count = 0
+  for _ in 0..12 * ticks_per_day {
+    var loves = summer.hearts.map(heart => heart.sweetheart)
+    before = copy summer.yard.lines
+    for got in summer.step() {
+      count += 1
+      expect got.receiver != got.note.from and got.note.to != got.note.from
+      if got.is_new_love {
+        expect loves[Int(got.receiver)] != got.supposed
+        loves[Int(got.receiver)] = got.supposed
+      }
+
+      // Unless a pigeon brought it, it came off a loop that serves the receiver and stood still.
+      at = before.find_where(line => line.pegs.has(:note(got.note)))
+      expect got.by_pigeon == (at is none)
+      if at is some(index) {
+        expect Loop.all[index].stops().has(got.receiver)
+        expect summer.yard.lines[index].place(0) == before[index].place(0)
+      }
+    }
+
+    // Nobody's heart changes unless it's in the news.
+    expect loves == summer.hearts.map(heart => heart.sweetheart)
+  }
+
+  expect count > 50
+}
+
+test "a note is pegged at its sender's balcony" (seed: Int) {
+  var summer = Summer(seed)
+  for _ in 0..5 * ticks_per_day {
+    before = notes_out(summer)
+    _ = summer.step()
+    for at, line in summer.yard.lines {
+      for peg, load in line.pegs {
+        if load is :note(note) and not before.has(note) {
+          expect line.place(peg).spot == Loop.all[at].spot_of(note.from)
+        }
+      }
+    }
+  }
+}
+
+test "replies don't dry up in a long summer, and no note comes back to its sender" {
+  set_time_limit(120s)
+  var summer = Summer(3), last_heard = Resident.all.map(_ => 0), nonnas_pinks = 0
+  for day in 1..=1500 {
+    for _ in 0..ticks_per_day {
+      for got in summer.step() {
+        expect got.receiver != got.note.from
+        last_heard[Int(got.note.from)] = day
+        nonnas_pinks += Int(got.note.from is :nonna and got.note.tile.is_pink() and got.by_pigeon)
+      }
+    }
+
+    expect last_heard.all(heard => day - heard < 30)
+  }
+
+  expect nonnas_pinks > 0
+}
+
 test "in a tick, a loop moves by at most one spot, and only if someone has hold of it" (seed: u8) {
   var summer = Summer(seed)
   for _ in 0..2 * ticks_per_day {
