@@ -139,6 +139,18 @@ test "a tile's color says whose it was" {
   }
 }
 
+test "each balcony and its curtains keep their owner's color, whatever becomes of the wall" {
+  var season = summer_after(1, 60 * summer.ticks_per_day)
+  _ = season.end()
+  frame = paint(season, 1.0, "", "")
+  for owner in Resident.all {
+    for (inward, down) in [(350, 117), (156, 40)] {
+      x = if owner.house is :west { inward } else { 1279 - inward }
+      expect frame.pixel(x, 104 + 132 * owner.storey + down) == owner.color
+    }
+  }
+}
+
 test "the date and the caption are lettered along the bottom" {
   frame = paint(Summer(1), 0.0, "Day 7", "Ada loves Bruno.")
   var band = Canvas(1280, 33)
