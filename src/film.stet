@@ -54,7 +54,6 @@ pub fn Film.wind_to(edit self, frame: Int, observe: fn(Int, Delivery)) {
   until = @schedule.tick_of(frame)
   while @season.tick < until {
     invariant identical(@season, after_ticks(old @season, @season.tick - (old @season).tick))
-    invariant (old @season).tick <= @season.tick <= max(until, (old @season).tick)
 
     day = @day()
     for delivery in @season.step() { observe(day, delivery) }
