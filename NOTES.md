@@ -18,7 +18,7 @@
 ## Other rules
 - "Nearest the window" is measured in an oval. Of two gaps, the nearer has the lower 2c² + 5r², where
   it's c columns and r rows from the window's edge. So three columns out is nearer than two rows up.
-- Notes are taken in only when a loop stops, by anyone within reach other than their sender.
+- Notes are taken off a loop only when it stops, by anyone within reach other than their sender.
 - A pigeon takes a stolen note to any balcony but its sender's.
 - Someone whose wall is full leaves a tile on the line. So do the faithful, if it's neither theirs
   nor their partner's, unless their wall has become bare enough to need patching.
