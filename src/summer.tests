@@ -254,6 +254,13 @@ test "a last note for a full wall goes across the way" {
   expect summer.end().map(got => got.receiver) == [:dario, :milo]
 }
 
+test "a last note for a full wall doesn't go back to its sender, even from across the way" {
+  var summer = Summer(1)
+  summer.hand_over(:ada, :gilda, 28)
+  summer.post(:nonna, :gilda)
+  expect summer.end().map(got => got.receiver) == [:fede]
+}
+
 // These are tendencies and not laws, so they're tried on fixed seeds, with room to spare.
 test "sixty days tell the story in the brief" {
   var summer = Summer(each(1..=12)), first_loves = Map<Resident, Int>()
