@@ -127,6 +127,7 @@ pub fn Courtyard.any_carrier(self) -> Carrier? {
 // Takes a note, and cements its tile in the receiver's wall.
 pub fn Courtyard.receive(edit self, receiver: Resident, carrier: Carrier) -> Note {
   proved require @wall(receiver).has_room()
+  proved require @note_on(carrier)?.from != receiver  // Nobody is ever given their own note.
   claim (old self).note_on(carrier) == result and @note_on(carrier) is none
   claim is_cemented((old self).wall(receiver), @wall(receiver), result.tile)
   claim are_still(old self, self) and keeps_loads(old self, self, carrier)

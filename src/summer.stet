@@ -309,6 +309,7 @@ fn Queue.forget(edit self, peg: Int) {
 
 fn Summer.deliver(edit self, receiver: Resident, carrier: Carrier, hauler: Resident?) -> Delivery {
   proved require @yard.wall(receiver).has_room()
+  proved require @yard.note_on(carrier)?.from != receiver
   claim result.receiver == receiver and (old @yard).note_on(carrier) == result.note
   claim courtyard.is_cemented((old @yard).wall(receiver), @yard.wall(receiver), result.note.tile)
   claim is_taken_to_heart((old self).heart(receiver), @heart(receiver), result.supposed)
