@@ -13,7 +13,8 @@
 4. Whoever receives a tile cements it in the gap nearest their window, grows fonder of the person
    they suppose sent it, and owes that person a reply.
 5. The last frame is a true record: it shows every tile, in the wall where it ended up.
-6. A seed always tells the same story, however many frames are taken of it.
+6. Nobody is given a note that they sent themselves.
+7. A seed always tells the same story, however many frames are taken of it.
 
 ## Other rules
 - "Nearest the window" is measured in an oval. Of two gaps, the nearer has the lower 2c² + 5r², where
@@ -25,7 +26,8 @@
 - Replies go out oldest first, and before any unprompted note. Those still owed at the end aren't sent.
 - If no loop joins two people, a note is sent to the balcony nearest its addressee.
 - On the last evening, a note that's still out is handed to its addressee, or if their wall is full,
-  to the nearest neighbor with room. The washing is then hauled back into the sun.
+  to the nearest neighbor with room, other than its sender. The washing is then hauled back into the
+  sun.
 - Before the last frame, a tile that's out of its wall can be hidden by a pigeon or by another note.
 - Frames are evenly spaced from the morning of `--from-day` to the end, and a lone frame shows the
   end. The gossip covers the whole summer either way.

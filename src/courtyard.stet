@@ -124,6 +124,10 @@ pub fn Courtyard.any_carrier(self) -> Carrier? {
   :peg(Loop.all[at], @lines[at].pegs.find_where(load => load is :note(_)) else never)
 }
 
+pub fn Courtyard.can_receive(self, receiver: Resident, note: Note) -> Bool {
+  receiver != note.from and @wall(receiver).has_room()
+}
+
 // Takes a note, and cements its tile in the receiver's wall.
 pub fn Courtyard.receive(edit self, receiver: Resident, carrier: Carrier) -> Note {
   proved require @wall(receiver).has_room()

@@ -152,18 +152,21 @@ pub fn Summer.end(edit self) -> List<Delivery> {
   deliveries
 }
 
-// A last note goes to its addressee, or if their wall is full, to the nearest who has room.
+// A last note goes to its addressee, or if their wall is full, to the nearest who has room, other
+// than its sender.
 fn Summer.last_receiver(self, note: Note) -> Resident {
-  claim @yard.wall(result).has_room()
-  claim if @yard.wall(note.to).has_room() { result == note.to }
+  claim @yard.wall(result).has_room() and result != note.from
+  claim if @yard.wall(note.to).has_room() and note.to != note.from { result == note.to }
   claim every other: Resident {
-    if @yard.wall(other).has_room() { result.distance_to(note.to) <= other.distance_to(note.to) }
+    if @yard.wall(other).has_room() and other != note.from {
+      result.distance_to(note.to) <= other.distance_to(note.to)
+    }
   }
 
   Resident.all
-      .filter(resident => @yard.wall(resident).has_room())
+      .filter(resident => @yard.can_receive(resident, note))
       .min_by(resident => resident.distance_to(note.to))
-    else panic("the walls have more slots than there are tiles")
+    else panic("the walls have over 336 gaps, and the sender's never has most of them")
 }
 
 // Returns the note, if one is sent, so that the claims can say what it is.
@@ -255,7 +258,7 @@ fn Summer.stop(edit self, rope: Loop, hauler: Resident) -> List<Delivery> {
     :note(note) = @yard.line(rope).pegs[peg] else continue
     receiver = within_reach(rope, @yard.line(rope).place(peg).spot) else continue
     wall = @yard.wall(receiver)
-    if receiver != note.from and wall.has_room() and letters.would_take(receiver, wall, note.tile) {
+    if @yard.can_receive(receiver, note) and letters.would_take(receiver, wall, note.tile) {
       deliveries.push(@deliver(receiver, :peg(rope, peg), hauler))
     }
   }
@@ -279,14 +282,14 @@ fn Summer.fly(edit self, bird: Bird) -> Delivery? {
   if @flights[Int(bird)].elapsed < pigeon.flight_ticks { return none }
 
   perch = @flights[Int(bird)].to
-  has_note = @yard.note_on(:beak(bird)) is not none
+  held = @yard.note_on(:beak(bird))
   var delivery: Delivery? = none
   match perch {
-    :peg(rope, peg) if not has_note and @yard.note_on(:peg(rope, peg)) is not none => {
+    :peg(rope, peg) if held is none and @yard.note_on(:peg(rope, peg)) is not none => {
       @yard.snatch(bird, rope, peg)
       @queues[Int(rope)].forget(peg)
     }
-    :balcony(receiver) if has_note and @yard.wall(receiver).has_room() => {
+    :balcony(receiver) if held is some(note) and @yard.can_receive(receiver, note) => {
       delivery = @deliver(receiver, :beak(bird), none)
     }
     else => {}

@@ -149,6 +149,9 @@ test "replies don't dry up in a long summer, and no note comes back to its sende
     }
 
     expect last_heard.all(heard => day - heard < 30)
+
+    // So whoever sends a last note, some other wall has room for it.
+    expect summer.yard.walls.all(wall => wall.gaps() <= 44)
   }
 
   expect nonnas_pinks > 0
@@ -217,7 +220,7 @@ test "in the end, each tile is with the last person who received it" (seed: Int,
 
   deliveries = List.filled_by(ticks, _ => summer.step()).flat_map(batch => batch) + summer.end()
   for got in deliveries {
-    expect holders.get(got.note.tile) == got.note.from
+    expect holders.get(got.note.tile) == got.note.from and got.receiver != got.note.from
     holders[got.note.tile] = got.receiver
   }
 
