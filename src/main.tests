@@ -1,5 +1,5 @@
 // These tests run the real main on a simulated machine.
-import server/scenarios { CommandResult, read_file_bytes, run_command }
+import server/scenarios { CommandResult, read_file_bytes, run_command, start_command }
 import ./canvas { Canvas }
 import ./cast { Resident }
 import ./diary { diary_until }
@@ -121,5 +121,16 @@ test "it replaces an earlier film, but won't leave the end of a longer one behin
     }
 
     expect read_file_bytes("frames/frame-0000.ppm") == first
+  })
+}
+
+test "a film that's cut short doesn't end with the last frame of an earlier one" with scenarios {
+  with_tool(() => {
+    expect run_command("--days 1 --frames 3").exit_code == 0
+    tool = start_command("--seed 7 --days 20 --frames 3")
+    tool.close_output()  // As `| head` does.
+    expect tool.wait_for_exit(10s) == 141
+    has_last_frame = read_file_bytes("frames/frame-0002.ppm") is not none
+    expect not has_last_frame
   })
 }
