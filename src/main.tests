@@ -1,5 +1,5 @@
 // These tests run the real main on a simulated machine.
-import server/scenarios { CommandResult, read_file_bytes, run_command, start_command }
+import server/scenarios { CommandResult, read_file_bytes, run_command, start_command, write_file }
 import ./canvas { Canvas }
 import ./cast { Resident }
 import ./diary { diary_until }
@@ -132,5 +132,35 @@ test "a film that's cut short doesn't end with the last frame of an earlier one"
     expect tool.wait_for_exit(10s) == 141
     has_last_frame = read_file_bytes("frames/frame-0002.ppm") is not none
     expect not has_last_frame
+  })
+}
+
+fn frames_in(folder: Str) -> List<List<u8>?> {
+  List.filled_by(3, frame => read_file_bytes("{folder}/frame-{frame.zero_pad(4)}.ppm"))
+}
+
+// Says whether the frames are the film's first few, in order, and then no more.
+fn is_start_of(film: [List<u8>?], frames: [List<u8>?]) -> Bool {
+  count = frames.count(frame => frame is not none)
+  frames[..count] == film[..count]
+}
+
+// Frames aren't synced, so nothing is promised of them after a power cut.
+test "however a run is stopped, the folder has the start of one film, and no more" with scenarios {
+  set_time_limit(120s)
+  with_tool(() => {
+    expect run_command("--days 1 --frames 3 --out new").exit_code == 0
+    for frame in 0..3 {
+      write_file("frames/frame-{frame.zero_pad(4)}.ppm", "earlier {frame}")
+    }
+
+    (earlier, new) = (frames_in("frames"), frames_in("new"))
+
+    result = simulate(except: [:power_loss], () => run_command("--days 1 --frames 3"))
+    left = frames_in("frames")
+    is_one_film = is_start_of(earlier, left) or is_start_of(new, left)
+    is_whole = left == new
+    expect is_one_film
+    expect is_whole or result.exit_code != 0
   })
 }
