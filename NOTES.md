@@ -15,6 +15,7 @@
 5. The last frame is a true record: it shows every tile, in the wall where it ended up.
 6. Nobody is given a note that they sent themselves.
 7. A seed always tells the same story, however many frames are taken of it.
+8. A folder never has the frames of two films.
 
 ## Other rules
 - "Nearest the window" is measured in an oval. Of two gaps, the nearer has the lower 2c² + 5r², where
@@ -31,5 +32,7 @@
 - Before the last frame, a tile that's out of its wall can be hidden by a pigeon or by another note.
 - Frames are evenly spaced from the morning of `--from-day` to the end, and a lone frame shows the
   end. The gossip covers the whole summer either way.
-- Frames replace those of the same name. If the folder has any that wouldn't be replaced, nothing is
-  saved, since one of them would pass for the last frame.
+- A run begins by removing the frames that it's going to replace. If the folder has any that wouldn't
+  be replaced, or that are read-only, nothing is removed or saved.
+- A run that's stopped, even by `| head`, leaves just its first few frames. Only a finished film has
+  a frame that says "The end". After a power cut, frames may be damaged, so run it again.

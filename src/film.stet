@@ -101,8 +101,13 @@ pub fn Schedule.file_name(self, frame: Int) -> Text {
   "frame-{frame.zero_pad(digits)}.ppm"
 }
 
+// Returns none unless a file's name looks like a frame's.
+pub fn frame_number(name: Str) -> Int? {
+  name.strip_prefix("frame-")?.strip_suffix(".ppm")?.parse_digits(10)
+}
+
 // Says whether a file looks like a frame, but isn't one that this schedule would replace.
 pub fn Schedule.is_stray_frame(self, name: Str) -> Bool {
-  frame = name.strip_prefix("frame-")?.strip_suffix(".ppm")?.parse_digits(10) else return false
+  frame = frame_number(name) else return false
   frame >= @frames or name != @file_name(frame)
 }

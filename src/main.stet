@@ -27,15 +27,26 @@ data Options {
 
 Options is cli.Cli { out as "-o --out FOLDER" }
 
+// A frame that's left from another film would pass for one of this film's, if that one was longer,
+// or if this one is cut short.
+fn remove_earlier_film(folder: Path, schedule: Schedule) {
+  names = io.list_names(folder).filter(name => film.frame_number(name) is not none)
+  if names.first_where(name => schedule.is_stray_frame(name)) is some(stray) {
+    fail error.other("{stray} is left from another film. Remove it, or choose another --out.")
+  }
+
+  // A removal wouldn't stop at a read-only frame, as a save does.
+  for name in names { _ = io.open_to_write("{folder}/{name}", create: false) }
+
+  // The last goes first, so that half a film never looks finished.
+  for name in reverse names { io.remove("{folder}/{name}", durable: false) }
+}
+
 fn run(options: Options) {
   folder: Path = options.out?.path() else "frames"
   schedule = Schedule { days: options.days, from_day: options.from_day, frames: options.frames }
   io.make_folders(folder)
-
-  // A frame left by a longer film would pass for the last frame of this one.
-  if io.list_names(folder).first_where(name => schedule.is_stray_frame(name)) is some(stray) {
-    fail error.other("{stray} is left from another film. Remove it, or choose another --out.")
-  }
+  remove_earlier_film(folder, schedule)
 
   var movie = Film(options.seed, schedule), talk = Gossip()
   for frame in 0..schedule.frames {

@@ -1,5 +1,8 @@
 // These tests run the real main on a simulated machine.
-import server/scenarios { CommandResult, read_file_bytes, run_command, start_command, write_file }
+import file_details
+import server/scenarios {
+  CommandResult, main_host, read_file, read_file_bytes, run_command, start_command, write_file,
+}
 import ./canvas { Canvas }
 import ./cast { Resident }
 import ./diary { diary_until }
@@ -121,6 +124,37 @@ test "it replaces an earlier film, but won't leave the end of a longer one behin
     }
 
     expect read_file_bytes("frames/frame-0000.ppm") == first
+  })
+}
+
+test "it removes nothing but frames" with scenarios {
+  others = ["notes.txt", "frame-0000.png", "frame-0000.ppm.bak", "frame-x.ppm", "a/frame-0000.ppm"]
+  with_tool(() => {
+    for name in others[..] + ["frame-0000.ppm"] { write_file("frames/{name}", "mine") }
+    expect run_command("--days 1 --frames 1").exit_code == 0
+    for name in others { expect read_file("frames/{name}") == "mine" }
+  })
+}
+
+test "it leaves an earlier film alone if one of its frames is read-only" with scenarios {
+  with_tool(() => {
+    for frame in 0..3 {
+      write_file("frames/frame-{frame.zero_pad(4)}.ppm", "earlier {frame}")
+    }
+
+    earlier = frames_in("frames")
+    main_host().edit_disk(disk => {
+      with Fs, Disk, FileInfo, FileControl = edit disk {
+        file_details.chmod("frames/frame-0001.ppm", 0o444) catch e { panic("{e}") }
+      }
+    })
+
+    expect run_command("--days 1 --frames 3") == CommandResult {
+      exit_code: 1,
+      stderr: "laundry: \"frames/frame-0001.ppm\": access is denied\n",
+    }
+
+    expect frames_in("frames") == earlier
   })
 }
 
