@@ -1,7 +1,8 @@
 // These tests run the real main on a simulated machine.
 import file_details
 import server/scenarios {
-  CommandResult, main_host, read_file, read_file_bytes, run_command, start_command, write_file,
+  CommandResult, check_concurrent, main_host, read_file, read_file_bytes, run_command,
+  start_command, write_file,
 }
 import ./canvas { Canvas }
 import ./cast { Resident }
@@ -197,4 +198,9 @@ test "however a run is stopped, the folder has the start of one film, and no mor
     expect is_one_film
     expect is_whole or result.exit_code != 0
   })
+}
+
+test "two runs that share a folder leave one of their films, whole" with scenarios {
+  set_time_limit(120s)
+  with_tool(() => check_concurrent("--days 1 --frames 2", "--days 2 --from-day 2 --frames 2"))
 }
