@@ -34,5 +34,6 @@
   end. The gossip covers the whole summer either way.
 - A run begins by removing the frames that it's going to replace. If the folder has any that wouldn't
   be replaced, or that are read-only, nothing is removed or saved.
+- A run waits for any other that's using its folder, and then replaces that one's film.
 - A run that's stopped, even by `| head`, leaves just its first few frames. Only a finished film has
   a frame that says "The end". After a power cut, frames may be damaged, so run it again.

@@ -46,6 +46,7 @@ fn run(options: Options) {
   folder: Path = options.out?.path() else "frames"
   schedule = Schedule { days: options.days, from_day: options.from_day, frames: options.frames }
   io.make_folders(folder)
+  _lock = io.lock("{folder}/")
   remove_earlier_film(folder, schedule)
 
   var movie = Film(options.seed, schedule), talk = Gossip()
