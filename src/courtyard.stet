@@ -51,6 +51,11 @@ spec fn keeps_loads(was: Courtyard, now: Courtyard, changed: Carrier) -> Bool {
   }
 }
 
+// Every wall but one is as it was, so no tile changes hands except as a note.
+spec fn keeps_walls(was: Courtyard, now: Courtyard, changed: Resident) -> Bool {
+  every owner: Resident { owner == changed or now.wall(owner) == was.wall(owner) }
+}
+
 pub fn Courtyard.new() -> Courtyard {
   Courtyard {
     walls: Resident.all.map(owner => Wall(owner)),
@@ -78,7 +83,8 @@ pub fn Courtyard.send(edit self, from: Resident, slot: Slot, to: Resident, rope:
     and note.from == from
     and note.to == to
     and (old self).wall(from).slots[slot] == note.tile
-  claim @wall(from).slots[slot] is none
+  claim @wall(from).slots == (old self).wall(from).slots.with_item_at(slot, none)
+  claim keeps_walls(old self, self, from)
   claim are_still(old self, self) and keeps_loads(old self, self, :peg(rope, peg))
 
   tile = @walls[Int(from)].pry(slot)
@@ -87,7 +93,7 @@ pub fn Courtyard.send(edit self, from: Resident, slot: Slot, to: Resident, rope:
 
 pub fn Courtyard.haul(edit self, rope: Loop, way: Way) {
   claim line.is_hauled((old self).line(rope), @line(rope), way)
-  claim @line(rope).pegs == (old self).line(rope).pegs
+  claim @line(rope).pegs == (old self).line(rope).pegs and @walls == old @walls
   claim every other: Loop {
     if other != rope { @line(other) == (old self).line(other) }
   }
@@ -98,6 +104,7 @@ pub fn Courtyard.haul(edit self, rope: Loop, way: Way) {
 // Moves a note from its peg to a pigeon's empty beak.
 pub fn Courtyard.snatch(edit self, bird: Bird, rope: Loop, peg: Int) {
   require @beaks[Int(bird)] is none
+  claim @note_on(:beak(bird)) == (old self).note_on(:peg(rope, peg)) and @walls == old @walls
   claim are_still(old self, self) and keeps_loads(old self, self, :peg(rope, peg))
 
   @beaks[Int(bird)] = @lines[Int(rope)].unpeg(peg)
@@ -134,6 +141,7 @@ pub fn Courtyard.receive(edit self, receiver: Resident, carrier: Carrier) -> Not
   proved require @note_on(carrier)?.from != receiver  // Nobody is ever given their own note.
   claim (old self).note_on(carrier) == result and @note_on(carrier) is none
   claim is_cemented((old self).wall(receiver), @wall(receiver), result.tile)
+  claim keeps_walls(old self, self, receiver)
   claim are_still(old self, self) and keeps_loads(old self, self, carrier)
 
   note = match carrier {
