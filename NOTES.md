@@ -1,23 +1,12 @@
 # Notes
 
 ## Open questions
-- The brief says that every balcony has its own color, and also that the grandmother ends up with
-  "everybody's pink". So each wall has its own color and one pink heart, in its own shade of pink.
-- The brief says that whoever receives a tile replies, and also that the grandmother only wanted to
-  dry her sheets. So she replies like anyone else, but she never writes first.
-- Should every reply be sent? A default summer ends with about 110 still owed, beside some 2,900
-  deliveries. Each reply would earn another, so the alternative is last notes that need no answer.
-- Should people be able to write to someone who's on none of their loops? About 1.5% of notes are
-  such, and go to the nearest balcony instead, where they count as going to the wrong one. The
-  alternative is to pass them on from loop to loop.
-- Should a person be able to haul two loops at once? Someone does in about 7% of ticks, and the
-  picture has their hands on just one. Making them take turns would change every seed's story.
-- Should "Nonna has had 325 pink tiles" count a tile again when it comes back to her? It does, so
-  after a couple of years it passes the 324 that exist. It could count those in her wall instead.
-- Is "beside their window" rightly an oval, and may a pigeon or a note hide a loose tile before the
-  last frame? Both are so, as below. The alternatives are a circle, and drawing such tiles aside.
+- Should washing that a plan hangs at a pulley hide what's behind it? It can cover that pulley, and
+  the neighbor or their thought bubble, even in the first and last frames, though never a wall.
+  Passing washing does so in the usual summer too, so painting them in front would change its frames.
 
 ## Rules that must always hold
+These hold with no plan, and for every plan that's accepted.
 1. No tile is ever made, destroyed or copied.
 2. Everything pegged to one loop moves together, and its two strands run opposite ways.
 3. A note is a tile from its sender's own wall.
@@ -25,10 +14,17 @@
    they suppose sent it, and owes that person a reply.
 5. The last frame is a true record: it shows every tile, in the wall where it ended up.
 6. Nobody is given a note that they sent themselves.
-7. A seed always tells the same story, however many frames are taken of it.
+7. A seed and a plan always tell the same story, however many frames are taken of it.
 8. A folder never has the frames of two films.
+9. With no pigeons, a tile only ever reaches walls that a chain of loops joins to its first wall.
+10. With no plan, or the usual one, every seed prints what it did before there were plans, and its
+    frames differ from those only in the ropes' colors.
 
 ## Other rules
+- Each wall has its own color and one pink heart, in its own shade of pink.
+- Nonna replies like anyone else, but she never writes first. Her count of pink tiles counts one
+  again when it comes back to her.
+- Someone may haul two loops at once. The picture has their hands on the first.
 - "Nearest the window" is measured in an oval. Of two gaps, the nearer has the lower 2c² + 5r², where
   it's c columns and r rows from the window's edge. So three columns out is nearer than two rows up.
 - Notes are taken off a loop only when it stops, by anyone within reach other than their sender.
@@ -39,10 +35,22 @@
 - Someone whose wall is full leaves a tile on the line. So do the faithful, if it's neither theirs
   nor their partner's, unless their wall has become bare enough to need patching.
 - Replies go out oldest first, and before any unprompted note. Those still owed at the end aren't sent.
-- If no loop joins two people, a note is sent to the balcony nearest its addressee.
+- If no loop joins two people, a note is sent to the balcony nearest its addressee, where it counts
+  as going to the wrong one.
+- Someone on no loop sends nothing. They may still be given a pigeon's tile, and then owe a reply.
 - On the last evening, a note that's still out is handed to its addressee, or if their wall is full,
-  to the nearest neighbor with room, other than its sender. The washing is then hauled back into the
-  sun.
+  to the nearest neighbor with room, other than its sender. For a note on a loop, only those whom a
+  chain of loops joins to its sender are considered, unless none of them can take it.
+- Every garment starts at its sunny spot, and is hauled back there, on either strand, for the last
+  frame.
+- The opening caption is "Ada loves Bruno, Lupe loves Milo, and Nonna has sheets to dry." if those two
+  start with those sweethearts and a sheet is out. Otherwise it's "Summer begins."
+- A plan's words are case-sensitive, and any Unicode white space separates them. Its numbers are
+  plain digits, with no sign. Its lines end with LF or CR LF. Bytes that aren't UTF-8 are a mistake
+  on their line, unless it's a comment.
+- A plan may rig the same loop twice, or hang the same kind of garment twice. Someone who's recast
+  with no second name starts with no sweetheart.
+- A plan that's mistaken or unreadable stops the run before anything is printed, made or removed.
 - Before the last frame, a tile that's out of its wall can be hidden by a pigeon or by another note.
 - Frames are evenly spaced from the morning of `--from-day` to the end, and a lone frame shows the
   end. The gossip covers the whole summer either way.
