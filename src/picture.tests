@@ -1,4 +1,7 @@
+import codec
+import sha256
 import ./canvas { Point }
+import ./line
 import ./rigging { Loop }
 import ./viewer { Hue, Sighting }
 import ./wall { Tile }
@@ -160,4 +163,25 @@ test "the date and the caption are lettered along the bottom" {
   for y in 0..33 {
     for x in 0..1280 { expect frame.pixel(x, 991 + y) == band.pixel(x, y) }
   }
+}
+
+// Blacks out both strands of the usual loops, and returns a digest of the rest.
+fn digest_without_ropes(take frame: Canvas) -> Text {
+  for rope in Loop.all {
+    for strand in line.Strand.all {
+      path = List.filled_by(49, spot => viewer.rope_at(rope, line.Place { strand, spot }))
+      for spot in 1..49 { frame.stroke(path[spot - 1], path[spot], 3.5, canvas.black) }
+    }
+  }
+
+  codec.hex(sha256.sha256(frame.ppm())[..8])
+}
+
+// These digests were taken before there were plans.
+test "apart from their ropes, the usual summer's frames are as they always were" {
+  var season = summer_after(1, 9008)
+  frames = [paint(Summer(1), 0.0, "", ""), paint(season, 0.5, "", "")]
+  _ = season.end()
+  expect (frames[..] + [paint(season, 1.0, "", "")]).map(frame => digest_without_ropes(frame))
+    == ["632b04457020d20e", "be8209fb2f4ec75b", "46ad901ca3e039d2"]
 }

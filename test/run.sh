@@ -37,3 +37,9 @@ cmp frames/frame-0030.ppm alone/frame-0000.ppm
 "$PROGRAM" --days 3650 --frames 1 --seed -5 --out decade > story-decade
 census decade/frame-0000.ppm > last
 cmp first last
+
+# Each seed prints what it did before there were plans.
+for seed in $(seq 2 21); do "$PROGRAM" --seed "$seed" --frames 1 --out alone; done > stories
+test "$(cksum < story)" = "2165629671 2451"
+test "$(cksum < story-decade)" = "513048443 19474"
+test "$(cksum < stories)" = "958447185 51431"
