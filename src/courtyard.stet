@@ -1,25 +1,27 @@
 // Everywhere that a tile can be. Only this module moves tiles, and it has no say in why they move.
 import ./cast { Resident }
 import ./line { Line, Note, Way }
-import ./rigging { Loop }
+import ./rigging { Loop, Rigging }
 import ./wall { Slot, Tile, Wall }
 
 pub type Bird = gray | speckled
 
 pub type Courtyard {
+  pub readonly rig: Rigging,
   pub readonly walls: List<Wall>,
   pub readonly lines: List<Line>,
   pub readonly beaks: List<Note?>,
 }
-  claim @walls.size == Resident.all.size and @lines.size == Loop.all.size
+  claim @walls.size == Resident.all.size and @lines.size == @rig.routes.size
   claim @beaks.size == Bird.all.size
+  claim every method { @rig == old @rig }
   // No tile is ever made, destroyed or copied.
   claim every method {
     every tile: Tile { @copies(tile) == (old self).copies(tile) }
   }
   // A garment stays on its peg, and no new one appears.
   claim every method {
-    every rope: Loop { has_same_washing((old self).line(rope), @line(rope)) }
+    every rope in 0..@lines.size { has_same_washing((old self).line(rope), @line(rope)) }
   }
 
 spec fn has_same_washing(was: Line, now: Line) -> Bool {
@@ -32,7 +34,8 @@ spec fn has_same_washing(was: Line, now: Line) -> Bool {
 
 // No peg of any loop has moved.
 pub spec fn are_still(was: Courtyard, now: Courtyard) -> Bool {
-  every rope: Loop { line.is_still(was.line(rope), now.line(rope)) }
+  now.lines.size == was.lines.size
+    and every rope in 0..was.lines.size { line.is_still(was.line(rope), now.line(rope)) }
 }
 
 pub spec fn Courtyard.copies(self, tile: Tile) -> Int {
@@ -43,7 +46,7 @@ pub spec fn Courtyard.copies(self, tile: Tile) -> Int {
 
 // Every peg but one holds what it did, so nothing slides along a rope by itself.
 spec fn keeps_loads(was: Courtyard, now: Courtyard, changed: Carrier) -> Bool {
-  every rope: Loop {
+  every rope in 0..was.lines.size {
     every peg in 0..was.line(rope).pegs.size {
       changed is :peg(on, at) and on == rope and at == peg
         or now.line(rope).pegs.get(peg) == was.line(rope).pegs[peg]
@@ -56,17 +59,18 @@ spec fn keeps_walls(was: Courtyard, now: Courtyard, changed: Resident) -> Bool {
   every owner: Resident { owner == changed or now.wall(owner) == was.wall(owner) }
 }
 
-pub fn Courtyard.new() -> Courtyard {
+pub fn Courtyard.new(rig: Rigging = rigging.usual) -> Courtyard {
   Courtyard {
+    rig,
     walls: Resident.all.map(owner => Wall(owner)),
-    lines: Loop.all.map(rig),
+    lines: rig.loops().map(rope => string_up(rig, rope)),
     beaks: List.filled(Bird.all.size, none),
   }
 }
 
-fn rig(rope: Loop) -> Line {
-  var line = Line(rope.length())
-  for item in rigging.washing {
+fn string_up(rig: Rigging, rope: Loop) -> Line {
+  var line = Line(rig.length(rope))
+  for item in rig.washing {
     if item.on == rope { line.hang(item.peg(), :laundry(item.garment)) }
   }
 
@@ -75,7 +79,7 @@ fn rig(rope: Loop) -> Line {
 
 pub fn Courtyard.wall(self, owner: Resident) -> read Wall { @walls[Int(owner)] }
 
-pub fn Courtyard.line(self, rope: Loop) -> read Line { @lines[Int(rope)] }
+pub fn Courtyard.line(self, rope: Loop) -> read Line { @lines[rope] }
 
 // Pries a tile from the sender's wall, and hangs it on a bare peg.
 pub fn Courtyard.send(edit self, from: Resident, slot: Slot, to: Resident, rope: Loop, peg: Int) {
@@ -88,17 +92,17 @@ pub fn Courtyard.send(edit self, from: Resident, slot: Slot, to: Resident, rope:
   claim are_still(old self, self) and keeps_loads(old self, self, :peg(rope, peg))
 
   tile = @walls[Int(from)].pry(slot)
-  @lines[Int(rope)].hang(peg, :note(Note { tile, from, to }))
+  @lines[rope].hang(peg, :note(Note { tile, from, to }))
 }
 
 pub fn Courtyard.haul(edit self, rope: Loop, way: Way) {
   claim line.is_hauled((old self).line(rope), @line(rope), way)
   claim @line(rope).pegs == (old self).line(rope).pegs and @walls == old @walls
-  claim every other: Loop {
+  claim every other in 0..@lines.size {
     if other != rope { @line(other) == (old self).line(other) }
   }
 
-  @lines[Int(rope)].haul(way)
+  @lines[rope].haul(way)
 }
 
 // Moves a note from its peg to a pigeon's empty beak.
@@ -107,7 +111,7 @@ pub fn Courtyard.snatch(edit self, bird: Bird, rope: Loop, peg: Int) {
   claim @note_on(:beak(bird)) == (old self).note_on(:peg(rope, peg)) and @walls == old @walls
   claim are_still(old self, self) and keeps_loads(old self, self, :peg(rope, peg))
 
-  @beaks[Int(bird)] = @lines[Int(rope)].unpeg(peg)
+  @beaks[Int(bird)] = @lines[rope].unpeg(peg)
 }
 
 // Where a note can be while it's on its way.
@@ -128,7 +132,7 @@ pub fn Courtyard.any_carrier(self) -> Carrier? {
 
   if @beaks.find_where(held => held is not none) is some(at) { return :beak(Bird.all[at]) }
   at = try @lines.find_where(line => line.pegs.any(load => load is :note(_)))
-  :peg(Loop.all[at], @lines[at].pegs.find_where(load => load is :note(_)) else never)
+  :peg(at, @lines[at].pegs.find_where(load => load is :note(_)) else never)
 }
 
 pub fn Courtyard.can_receive(self, receiver: Resident, note: Note) -> Bool {
@@ -145,7 +149,7 @@ pub fn Courtyard.receive(edit self, receiver: Resident, carrier: Carrier) -> Not
   claim are_still(old self, self) and keeps_loads(old self, self, carrier)
 
   note = match carrier {
-    :peg(rope, peg) => @lines[Int(rope)].unpeg(peg)
+    :peg(rope, peg) => @lines[rope].unpeg(peg)
     :beak(bird) => @beaks[Int(bird)].take() else panic("the pigeon has a note")
   }
 

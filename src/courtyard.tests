@@ -1,4 +1,5 @@
 import ./line { Place }
+import ./samples { attic }
 
 fn tiles_in(yard: Courtyard) -> List<Tile> {
   var tiles = List<Tile>()
@@ -15,7 +16,7 @@ fn tiles_in(yard: Courtyard) -> List<Tile> {
 test "a new courtyard has 3,840 different tiles, and its washing is in the sun" {
   yard = Courtyard()
   expect tiles_in(yard).size == 3840 and Set.of(tiles_in(yard)).size == 3840
-  for item in rigging.washing {
+  for item in rigging.usual.washing {
     expect yard.line(item.on).pegs[item.peg()] == :laundry(item.garment)
     expect yard.line(item.on).place(item.peg()).spot == item.sunny_spot
   }
@@ -23,15 +24,15 @@ test "a new courtyard has 3,840 different tiles, and its washing is in the sun" 
 
 test "hauling Ada's note to Bruno takes his note for her to Cleo" {
   var yard = Courtyard()
-  hers = yard.line(:attic).peg_at(Place { strand: :upper, spot: 0 })
-  his = yard.line(:attic).peg_at(Place { strand: :upper, spot: 16 })
-  yard.send(:ada, 40, :bruno, :attic, hers)
-  yard.send(:bruno, 41, :ada, :attic, his)
-  for _ in 0..16 { yard.haul(:attic, :out) }
+  hers = yard.line(attic).peg_at(Place { strand: :upper, spot: 0 })
+  his = yard.line(attic).peg_at(Place { strand: :upper, spot: 16 })
+  yard.send(:ada, 40, :bruno, attic, hers)
+  yard.send(:bruno, 41, :ada, attic, his)
+  for _ in 0..16 { yard.haul(attic, :out) }
 
-  expect yard.line(:attic).place(hers).spot == Loop.attic.spot_of(:bruno)
-  expect yard.line(:attic).place(his).spot == Loop.attic.spot_of(:cleo)
-  expect yard.receive(:cleo, :peg(:attic, his)).to == :ada
+  expect yard.line(attic).place(hers).spot == rigging.usual.spot_of(attic, :bruno)
+  expect yard.line(attic).place(his).spot == rigging.usual.spot_of(attic, :cleo)
+  expect yard.receive(:cleo, :peg(attic, his)).to == :ada
   expect yard.wall(:cleo).slots[0] == Tile { home: :bruno, first_slot: 41 }
   expect yard.wall(:bruno).slots[41] is none
   expect Set.of(tiles_in(yard)) == Set.of(tiles_in(Courtyard()))
@@ -39,9 +40,9 @@ test "hauling Ada's note to Bruno takes his note for her to Cleo" {
 
 test "a pigeon can carry a note to a balcony that the loop doesn't serve" {
   var yard = Courtyard()
-  yard.send(:ada, 40, :bruno, :attic, 0)
-  yard.snatch(:gray, :attic, 0)
-  expect yard.note_on(:peg(:attic, 0)) is none and tiles_in(yard).size == 3840
+  yard.send(:ada, 40, :bruno, attic, 0)
+  yard.snatch(:gray, attic, 0)
+  expect yard.note_on(:peg(attic, 0)) is none and tiles_in(yard).size == 3840
   expect yard.receive(:milo, :beak(:gray)).from == :ada
   expect yard.wall(:milo).slots[0] == Tile { home: :ada, first_slot: 40 }
 }

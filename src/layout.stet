@@ -2,7 +2,7 @@
 import ./canvas { Point, point }
 import ./cast { House, Resident, Storey }
 import ./line { Place }
-import ./rigging { Loop, span }
+import ./rigging { Loop, Rigging, span }
 import ./wall { Cell }
 
 pub const width = 1280
@@ -47,27 +47,29 @@ pub fn cell_corner(owner: Resident, cell: Cell) -> (Int, Int) {
 pub fn balcony_floor(owner: Resident) -> Int { storey_top(owner.storey) + wall_height }
 
 // A balcony's pulleys are on one post, in the order of their loops.
-pub fn pulley(owner: Resident, rope: Loop) -> Point {
-  below = rigging.loops_of(owner).count(other => Int(other) > Int(rope))
+pub fn pulley(rig: Rigging, owner: Resident, rope: Loop) -> Point {
+  below = rig.loops_of(owner).count(other => other > rope)
   spot(owner.house, balcony_front, balcony_floor(owner) - 52 - 24 * below)
 }
 
 // Returns where a place on a loop is. The rope sags a little between its pulleys.
-pub fn on_rope(rope: Loop, place: Place) -> Point {
-  stops = rope.stops()
+pub fn on_rope(rig: Rigging, rope: Loop, place: Place) -> Point {
+  stops = rig.stops(rope)
   stop = min(place.spot / span, stops.size - 2)
   share = F64(place.spot - stop * span) / F64(span)
   sag = 56.0 * share * (1.0 - share)
   offset = if place.strand is :upper { -pulley_radius } else { pulley_radius }
-  pulley(stops[stop], rope).mix(pulley(stops[stop + 1], rope), share) + point(0.0, sag + offset)
+  pulley(rig, stops[stop], rope).mix(pulley(rig, stops[stop + 1], rope), share)
+    + point(0.0, sag + offset)
 }
 
 test "both strands touch the pulley of every balcony that a loop serves" {
-  rope = each(Loop.all)
-  for stop, owner in rope.stops() {
-    upper = on_rope(rope, Place { strand: :upper, spot: stop * span })
-    lower = on_rope(rope, Place { strand: :lower, spot: stop * span })
-    expect upper.mix(lower, 0.5) == pulley(owner, rope) and lower.y - upper.y == 14.0
+  rig = rigging.usual
+  rope = each(rig.loops())
+  for stop, owner in rig.stops(rope) {
+    upper = on_rope(rig, rope, Place { strand: :upper, spot: stop * span })
+    lower = on_rope(rig, rope, Place { strand: :lower, spot: stop * span })
+    expect upper.mix(lower, 0.5) == pulley(rig, owner, rope) and lower.y - upper.y == 14.0
   }
 }
 

@@ -2,7 +2,7 @@
 import random { Rng }
 import ./cast { Resident }
 import ./heart { Heart, Temperament, temperament_of }
-import ./rigging { Loop }
+import ./rigging { Loop, Rigging }
 import ./wall { Slot, Tile, Wall }
 
 // Nobody writes unprompted once their wall has this many gaps, though they still reply.
@@ -29,7 +29,7 @@ table promptness(temperament: Temperament) -> F64 {
 
 // Returns who the resident feels like writing to this tick. Replies always come first. After
 // those, the flirt writes to anyone, and the others only to a sweetheart.
-pub fn addressee(heart: Heart, wall: Wall, edit rng: Rng) -> Resident? {
+pub fn addressee(rig: Rigging, heart: Heart, wall: Wall, edit rng: Rng) -> Resident? {
   claim if result is some(to) and not heart.owed.is_empty() { to == heart.owed[0] }
   claim if heart.owner is :nonna and heart.owed.is_empty() { result is none }
 
@@ -39,22 +39,18 @@ pub fn addressee(heart: Heart, wall: Wall, edit rng: Rng) -> Resident? {
   }
 
   if not rng.chance(eagerness(temperament)) or wall.gaps() >= too_bare { return none }
-  if temperament is :flirt {
-    rng.choice(rigging.neighbors_of(heart.owner))
-  } else {
-    heart.sweetheart
-  }
+  if temperament is :flirt { rng.choice(rig.neighbors_of(heart.owner)) } else { heart.sweetheart }
 }
 
 // A loop, and the spots on it where a note is pegged and where it's meant to stop.
 pub data Route { on: Loop, from_spot: Int, to_spot: Int }
 
 // If no loop joins the two, the note is sent to the balcony nearest its addressee, in hope.
-pub fn route(from: Resident, to: Resident) -> Route {
+pub fn route(rig: Rigging, from: Resident, to: Resident) -> Route {
   var routes = List<(Int, Route)>()
-  for rope in Loop.all {
-    from_spot = rope.spot_of(from) else continue
-    for stop, neighbor in rope.stops() {
+  for rope, stops in rig.routes {
+    from_spot = rig.spot_of(rope, from) else continue
+    for stop, neighbor in stops {
       if neighbor == from { continue }
       miss = neighbor.distance_to(to)
       routes.push((miss, Route { on: rope, from_spot, to_spot: stop * rigging.span }))

@@ -1,4 +1,5 @@
 import ./heart { Clues }
+import ./samples { attic }
 
 fn heart_courted(owner: Resident, by: Resident, tiles: Int) -> Heart {
   var heart = Heart(owner)
@@ -12,7 +13,9 @@ fn heart_courted(owner: Resident, by: Resident, tiles: Int) -> Heart {
 fn addressees(heart: Heart) -> Set<Resident> {
   var rng = random.new(1)
   wall = Wall(heart.owner)
-  Set.of(List.filled_by(5000, _ => addressee(heart, wall, edit rng)).filter_map(to => to))
+  Set.of(
+    List.filled_by(5000, _ => addressee(rigging.usual, heart, wall, edit rng)).filter_map(to => to)
+  )
 }
 
 // Pries the whole wall, a note at a time, and returns the tiles in the order they went.
@@ -31,25 +34,26 @@ test "only those with a sweetheart write first, and anyone replies" {
 test "a note is aimed at its addressee whenever a loop joins the two" {
   from = each(Resident.all)
   to = each(Resident.all)
-  found = route(from, to)
-  expect found.on.spot_of(from) == found.from_spot and found.to_spot != found.from_spot
-  if from != to and rigging.loops_of(from).any(rope => rope.stops().has(to)) {
-    expect found.on.spot_of(to) == found.to_spot
+  found = route(rigging.usual, from, to)
+  expect rigging.usual.spot_of(found.on, from) == found.from_spot
+    and found.to_spot != found.from_spot
+  if from != to and rigging.usual.loops_of(from).any(rope => rigging.usual.stops(rope).has(to)) {
+    expect rigging.usual.spot_of(found.on, to) == found.to_spot
   }
 }
 
 test "if no loop joins two people, a note is aimed at the balcony nearest its addressee" {
   from = each(Resident.all)
   to = each(Resident.all)
-  found = route(from, to)
-  target = found.on.stops()[found.to_spot / 16]
-  for other in rigging.neighbors_of(from) {
+  found = route(rigging.usual, from, to)
+  target = rigging.usual.stops(found.on)[found.to_spot / 16]
+  for other in rigging.usual.neighbors_of(from) {
     expect ((target.storey - to.storey).abs(), target.house != to.house)
       <= ((other.storey - to.storey).abs(), other.house != to.house)
   }
 }
 
-expect route(:ada, :milo).to_spot == Loop.attic.spot_of(:dario)
+expect route(rigging.usual, :ada, :milo).to_spot == rigging.usual.spot_of(attic, :dario)
 
 test "pink is for someone you're very fond of" {
   cool = tiles_in_order(heart_courted(:cleo, :ada, 1), Wall(:cleo), :ada)

@@ -5,7 +5,6 @@ import ./courtyard { Bird }
 import ./layout { balcony_front, house_front, left_of, spot }
 import ./lettering
 import ./pigeon { Perch }
-import ./rigging { Loop }
 import ./ropes
 import ./summer { Summer }
 
@@ -45,8 +44,13 @@ pub fn paint_balcony(edit canvas: Canvas, season: Summer, owner: Resident) {
     canvas.disc(spot(house, house_front + 10 * stripe + 5, floor - 102), 5.0, color)
   }
 
-  for rope in rigging.loops_of(owner) {
-    canvas.stroke(spot(house, balcony_front, floor), layout.pulley(owner, rope), 3.0, iron)
+  for rope in season.yard.rig.loops_of(owner) {
+    canvas.stroke(
+      spot(house, balcony_front, floor),
+      layout.pulley(season.yard.rig, owner, rope),
+      3.0,
+      iron,
+    )
   }
 
   paint_resident(edit canvas, season, owner)
@@ -72,7 +76,7 @@ pub fn paint_balcony(edit canvas: Canvas, season: Summer, owner: Resident) {
 fn paint_resident(edit canvas: Canvas, season: Summer, who: Resident) {
   look = looks(who)
   facing = if who.house is :west { 1.0 } else { -1.0 }
-  hauled = Loop.all.first_where(rope => season.hauler(rope) == who)
+  hauled = season.yard.rig.loops().first_where(rope => season.hauler(rope) == who)
   waist = spot(who.house, house_front + 34, layout.balcony_floor(who) - 26)
   lean = if hauled is none { 0.0 } else { 3.0 * facing }
   head = waist + point(lean, -38.0)
@@ -89,7 +93,8 @@ fn paint_resident(edit canvas: Canvas, season: Summer, who: Resident) {
     shoulder = waist + point(facing * (F64(arm) - 0.5) * 1.4 * look.girth, -19.0)
     hand = if hauled is some(rope) {
       is_upper = (season.tick / 2 + arm) % 2 == 0
-      layout.pulley(who, rope) + point(-11.0 * facing, if is_upper { -6.0 } else { 6.0 })
+      layout.pulley(season.yard.rig, who, rope)
+        + point(-11.0 * facing, if is_upper { -6.0 } else { 6.0 })
     } else {
       shoulder + point(5.0 * facing, 14.0)
     }
@@ -158,7 +163,7 @@ fn paint_daydream(edit canvas: Canvas, center: Point, facing: F64, color: Color)
 fn perch_point(season: Summer, perch: Perch) -> Point {
   match perch {
     :roof(house) => spot(house, house_front - 40, layout.eaves - 55)
-    :peg(rope, peg) => layout.on_rope(rope, season.yard.line(rope).place(peg))
+    :peg(rope, peg) => layout.on_rope(season.yard.rig, rope, season.yard.line(rope).place(peg))
     :balcony(owner) => spot(owner.house, balcony_front - 14, layout.balcony_floor(owner) - 29)
   }
 }

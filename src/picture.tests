@@ -2,7 +2,7 @@ import codec
 import sha256
 import ./canvas { Point }
 import ./line
-import ./rigging { Loop }
+import ./samples { usual_loops }
 import ./viewer { Hue, Sighting }
 import ./wall { Tile }
 import ./pigeon
@@ -27,7 +27,7 @@ fn expect_true_record(season: Summer, frame: Canvas) {
 
 fn pegged_notes(season: Summer) -> List<(Point, Tile)> {
   var notes = List<(Point, Tile)>()
-  for rope in Loop.all {
+  for rope in usual_loops {
     for peg, load in season.yard.line(rope).pegs {
       :note(note) = load else continue
       notes.push((viewer.note_at(rope, season.yard.line(rope).place(peg)), note.tile))
@@ -167,7 +167,7 @@ test "the date and the caption are lettered along the bottom" {
 
 // Blacks out both strands of the usual loops, and returns a digest of the rest.
 fn digest_without_ropes(take frame: Canvas) -> Text {
-  for rope in Loop.all {
+  for rope in usual_loops {
     for strand in line.Strand.all {
       path = List.filled_by(49, spot => viewer.rope_at(rope, line.Place { strand, spot }))
       for spot in 1..49 { frame.stroke(path[spot - 1], path[spot], 3.5, canvas.black) }

@@ -30,8 +30,8 @@ pub fn next_perch(yard: Courtyard, bird: Bird, edit rng: Rng) -> Perch {
     return :balcony(others[rng.below(others.size)])
   }
 
-  for rope in Loop.all {
-    for peg, load in yard.line(rope).pegs {
+  for rope, line in yard.lines {
+    for peg, load in line.pegs {
       :note(note) = load else continue
       if rng.chance(if note.tile.is_pink() { 0.12 } else { 0.004 }) { return :peg(rope, peg) }
     }
@@ -52,11 +52,11 @@ test "a pigeon goes for a note's peg, and takes the note to anyone but its sende
   slot = yard.wall(sender).slots.find_where(held => held?.is_pink() == is_pink)
     else panic("every wall has both kinds")
 
-  yard.send(sender, slot, sender.opposite(), :attic, 3)
+  yard.send(sender, slot, sender.opposite(), 0, 3)
   raids = Set.of(List.filled_by(2000, _ => next_perch(yard, :gray, edit rng)))
-  expect raids == Set.of([roost(:gray), :peg(:attic, 3)])
+  expect raids == Set.of([roost(:gray), :peg(0, 3)])
 
-  yard.snatch(:gray, :attic, 3)
+  yard.snatch(:gray, 0, 3)
   drops = Set.of(List.filled_by(2000, _ => next_perch(yard, :gray, edit rng)))
   expect drops.size == 11 and drops.all(perch => perch is :balcony(who) and who != sender)
 }

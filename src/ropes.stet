@@ -5,7 +5,7 @@ import ./courtyard { Courtyard }
 import ./houses
 import ./layout { on_rope, pulley_radius }
 import ./line { Garment, Place, Strand }
-import ./rigging { Loop }
+import ./rigging { Loop, Rigging }
 import ./wall { Tile }
 
 const hemp: Color = 0x5b4636
@@ -15,39 +15,39 @@ const cloth_shadow: Color = 0xd5dbe8
 
 // Notes come last, so that no washing hides one.
 pub fn paint(edit canvas: Canvas, yard: Courtyard, tick: Int) {
-  for rope in Loop.all { paint_loop(edit canvas, rope) }
-  for rope in Loop.all {
+  for rope in yard.rig.loops() { paint_loop(edit canvas, yard.rig, rope) }
+  for rope in yard.rig.loops() {
     for peg, load in yard.line(rope).pegs {
       :laundry(garment) = load else continue
-      paint_garment(edit canvas, garment, Cloth(rope, yard.line(rope).place(peg), tick))
+      paint_garment(edit canvas, garment, Cloth(yard.rig, rope, yard.line(rope).place(peg), tick))
     }
   }
 
-  for rope in Loop.all {
+  for rope in yard.rig.loops() {
     for peg, load in yard.line(rope).pegs {
       :note(note) = load else continue
-      at = on_rope(rope, yard.line(rope).place(peg))
+      at = on_rope(yard.rig, rope, yard.line(rope).place(peg))
       paint_loose_tile(edit canvas, at + point(0.0, 9.0), note.tile)
       paint_peg(edit canvas, at)
     }
   }
 }
 
-fn paint_loop(edit canvas: Canvas, rope: Loop) {
+fn paint_loop(edit canvas: Canvas, rig: Rigging, rope: Loop) {
   for strand in Strand.all {
-    for spot in 1..rope.length() {
-      from = on_rope(rope, Place { strand, spot: spot - 1 })
-      canvas.stroke(from, on_rope(rope, Place { strand, spot }), 1.2, hemp)
+    for spot in 1..rig.length(rope) {
+      from = on_rope(rig, rope, Place { strand, spot: spot - 1 })
+      canvas.stroke(from, on_rope(rig, rope, Place { strand, spot }), 1.2, hemp)
     }
   }
 
-  for owner in rope.stops() {
+  for owner in rig.stops(rope) {
     for (radius, color) in [
       (pulley_radius + 0.6, hemp),
       (pulley_radius - 1.5, brass),
       (1.8, hemp),
     ] {
-      canvas.disc(layout.pulley(owner, rope), radius, color)
+      canvas.disc(layout.pulley(rig, owner, rope), radius, color)
     }
   }
 }
@@ -67,10 +67,10 @@ fn paint_peg(edit canvas: Canvas, at: Point) {
 // A garment is drawn flat, with x along the rope and y down from it. This hangs it in the breeze.
 type Cloth { anchor: Point, slope: F64, breeze: F64 }
 
-fn Cloth.new(rope: Loop, place: Place, tick: Int) -> Cloth {
-  anchor = on_rope(rope, place)
+fn Cloth.new(rig: Rigging, rope: Loop, place: Place, tick: Int) -> Cloth {
+  anchor = on_rope(rig, rope, place)
   neighbor = if place.spot > 0 { place.spot - 1 } else { 1 }
-  run = on_rope(rope, Place { ..place, spot: neighbor }) - anchor
+  run = on_rope(rig, rope, Place { ..place, spot: neighbor }) - anchor
   Cloth { anchor, slope: run.y / run.x, breeze: 0.1 * (F64(tick) * 0.23 + anchor.y / 90.0).sin() }
 }
 
@@ -147,8 +147,8 @@ fn paint_underpants(edit canvas: Canvas, cloth: Cloth) {
 
 test "a note is painted in its own glaze, and moves when its loop is hauled" {
   var yard = Courtyard()
-  yard.send(:ada, 40, :bruno, :attic, 0)
-  for _ in 0..8 { yard.haul(:attic, :out) }
+  yard.send(:ada, 40, :bruno, 0, 0)
+  for _ in 0..8 { yard.haul(0, :out) }
 
   var canvas = Canvas(layout.width, layout.height)
   paint(edit canvas, yard, 0)

@@ -1,3 +1,4 @@
+import ./samples { usual_loops }
 import ./viewer
 
 // Where a peg is after its loop has been hauled out, counted round from the first pulley.
@@ -17,7 +18,7 @@ fn painted(yard: Courtyard, tick: Int) -> Canvas {
 test "notes go all the way round every loop, out on the upper strand and back on the lower" {
   set_time_limit(120s)
   var yard = Courtyard()
-  for at, rope in Loop.all {
+  for at, rope in usual_loops {
     yard.send(Resident.all[at], 40, :milo, rope, 0)
     yard.send(Resident.all[at + 4], 40, :milo, rope, 60)
     for _ in 0..3 * at { yard.haul(rope, :out) }
@@ -26,7 +27,7 @@ test "notes go all the way round every loop, out on the upper strand and back on
   for hauls in 0..98 {
     seen = viewer.tiles_in(painted(yard, hauls))
     expect seen.size == 8
-    for at, rope in Loop.all {
+    for at, rope in usual_loops {
       for (peg, home) in [(0, Resident.all[at]), (60, Resident.all[at + 4])] {
         middle = viewer.note_at(rope, after_hauls(peg, 3 * at + hauls))
         expect seen.any(tile => tile.is_at(middle) and viewer.palette.get(tile.color)?.home == home)
@@ -40,8 +41,8 @@ test "notes go all the way round every loop, out on the upper strand and back on
 test "the washing goes all the way round with its loop, and is never in two places" {
   set_time_limit(120s)
   var yard = Courtyard()
-  rope = each(Loop.all)
-  items = rigging.washing.filter(item => item.on == rope)
+  rope = each(usual_loops)
+  items = rigging.usual.washing.filter(item => item.on == rope)
   for hauls in 0..98 {
     frame = painted(yard, hauls)
     places = items.map(item => after_hauls(item.sunny_spot, hauls))
@@ -65,8 +66,8 @@ test "the washing goes all the way round with its loop, and is never in two plac
 
 test "both strands are painted, all the way along" {
   var frame = Canvas(layout.width, layout.height)
-  rope = each(Loop.all)
-  paint_loop(edit frame, rope)
+  rope = each(usual_loops)
+  paint_loop(edit frame, rigging.usual, rope)
   for peg in 0..98 {
     expect viewer.color_at(frame, viewer.rope_at(rope, after_hauls(peg, 0))) != canvas.black
   }

@@ -6,7 +6,7 @@ import ./heart { Clues, Heart, Temperament, temperament_of }
 import ./letters
 import ./line { Line, Note, Place, Strand }
 import ./pigeon { Flight }
-import ./rigging { Loop }
+import ./rigging { Loop, Rigging }
 import ./wall { Tile }
 
 // In one tick, a loop moves by at most one spot.
@@ -61,17 +61,18 @@ pub type Summer {
 }
   claim @hearts.size == Resident.all.size
   claim every owner: Resident { @hearts[Int(owner)].owner == owner }
+  claim every method { @yard.rig == old @yard.rig }
   claim every method {
     every tile: Tile { @yard.copies(tile) == (old @yard).copies(tile) }
   }
 
-pub fn Summer.new(seed: Int) -> Summer {
+pub fn Summer.new(seed: Int, rig: Rigging = rigging.usual) -> Summer {
   Summer {
-    yard: Courtyard(),
+    yard: Courtyard(rig),
     hearts: Resident.all.map(owner => Heart(owner)),
     flights: Bird.all.map(bird => Flight.roosting(bird)),
     tick: 0,
-    queues: Loop.all.map(_ => Queue {}),
+    queues: rig.routes.map(_ => Queue {}),
     rng: random.new(seed),
   }
 }
@@ -79,11 +80,11 @@ pub fn Summer.new(seed: Int) -> Summer {
 pub fn Summer.heart(self, owner: Resident) -> read Heart { @hearts[Int(owner)] }
 
 // Who has their hands on the loop.
-pub fn Summer.hauler(self, rope: Loop) -> Resident? { @queues[Int(rope)].hauling?.who }
+pub fn Summer.hauler(self, rope: Loop) -> Resident? { @queues[rope].hauling?.who }
 
 // Runs one tick, and returns what was delivered in it.
 pub fn Summer.step(edit self) -> List<Delivery> {
-  claim every rope: Loop { moves_as_one((old @yard).line(rope), @yard.line(rope)) }
+  claim every rope in 0..@yard.lines.size { moves_as_one((old @yard).line(rope), @yard.line(rope)) }
   claim @tick == old @tick + 1
 
   var deliveries = List<Delivery>()
@@ -93,9 +94,9 @@ pub fn Summer.step(edit self) -> List<Delivery> {
     if @fly(bird) is some(delivery) { deliveries.push(delivery) }
   }
 
-  for at, rope in Loop.all {
-    invariant every other: Loop {
-      if Int(other) < at {
+  for rope in 0..@yard.lines.size {
+    invariant every other in 0..@yard.lines.size {
+      if other < rope {
         moves_as_one((old @yard).line(other), @yard.line(other))
       } else {
         line.is_still((old @yard).line(other), @yard.line(other))
@@ -112,7 +113,7 @@ pub fn Summer.step(edit self) -> List<Delivery> {
     _ = @consider_writing(writer)
   }
 
-  for item in rigging.washing { @consider_washing(item) }
+  for at in 0..@yard.rig.washing.size { @consider_washing(@yard.rig.washing[at]) }
 
   @tick += 1
   if @tick % ticks_per_day == 0 {
@@ -141,13 +142,13 @@ pub fn Summer.end(edit self) -> List<Delivery> {
     deliveries.push(@deliver(receiver, carrier, none))
   }
 
-  for item in rigging.washing {
+  for item in copy @yard.rig.washing {
     while @yard.line(item.on).way_to(item.peg(), item.sunny_spot) is some(way) {
       @yard.haul(item.on, way)
     }
   }
 
-  @queues = Loop.all.map(_ => Queue {})
+  @queues = @yard.lines.map(_ => Queue {})
   @flights = Bird.all.map(bird => Flight.roosting(bird))
   deliveries
 }
@@ -176,7 +177,7 @@ fn Summer.consider_writing(edit self, writer: Resident) -> Note? {
   claim if result is some(note) {
     note.from == writer
       and (old @yard).wall(writer).slots.has(note.tile)
-      and any rope: Loop { @yard.line(rope).pegs.has(:note(note)) }
+      and any rope in 0..@yard.lines.size { @yard.line(rope).pegs.has(:note(note)) }
   }
 
   // The oldest reply is crossed off only when a note has gone to that person.
@@ -193,16 +194,17 @@ fn Summer.consider_writing(edit self, writer: Resident) -> Note? {
     if other != writer { @heart(other) == (old self).heart(other) }
   }
 
-  to = letters.addressee(@hearts[Int(writer)], @yard.walls[Int(writer)], edit @rng) else return none
-  route = letters.route(writer, to)
-  if @queues[Int(route.on)].waiting.count(turn => turn.who == writer) >= most_turns { return none }
+  to = letters.addressee(@yard.rig, @hearts[Int(writer)], @yard.walls[Int(writer)], edit @rng)
+    else return none
+  route = letters.route(@yard.rig, writer, to)
+  if @queues[route.on].waiting.count(turn => turn.who == writer) >= most_turns { return none }
   peg = bare_peg_at(@yard.line(route.on), route.from_spot) else return none
   slot = letters.choose_slot(@hearts[Int(writer)], @yard.walls[Int(writer)], to, edit @rng)
     else return none
 
   @yard.send(writer, slot, to, route.on, peg)
   not_before = @tick + @rng.below(shyness(temperament_of(writer)))
-  @queues[Int(route.on)].waiting.push(Turn { who: writer, peg, spot: route.to_spot, not_before })
+  @queues[route.on].waiting.push(Turn { who: writer, peg, spot: route.to_spot, not_before })
   if not @heart(writer).owed.is_empty() { @hearts[Int(writer)].replied() }
   @yard.note_on(:peg(route.on, peg))
 }
@@ -218,16 +220,16 @@ fn Summer.consider_washing(edit self, item: rigging.Washing) {
   if not @rng.chance(if item.garment is :sheet | :underpants { 0.01 } else { 0.002 }) { return }
   if @yard.line(item.on).way_to(item.peg(), item.sunny_spot) is none { return }
   turn = Turn { who: item.garment.owner, peg: item.peg(), spot: item.sunny_spot, not_before: 0 }
-  @queues[Int(item.on)].waiting.push_unique(turn)
+  @queues[item.on].waiting.push_unique(turn)
 }
 
 fn Summer.work(edit self, rope: Loop) -> List<Delivery> {
   claim moves_as_one((old @yard).line(rope), @yard.line(rope))
-  claim every other: Loop {
+  claim every other in 0..@yard.lines.size {
     if other != rope { line.is_still((old @yard).line(other), @yard.line(other)) }
   }
 
-  edit queue = @queues[Int(rope)]
+  edit queue = @queues[rope]
   if queue.pause > 0 {
     queue.pause -= 1
     return []
@@ -256,7 +258,7 @@ fn Summer.stop(edit self, rope: Loop, hauler: Resident) -> List<Delivery> {
   var deliveries = List<Delivery>()
   for peg in 0..@yard.line(rope).pegs.size {
     :note(note) = @yard.line(rope).pegs[peg] else continue
-    receiver = within_reach(rope, @yard.line(rope).place(peg).spot) else continue
+    receiver = @within_reach(rope, @yard.line(rope).place(peg).spot) else continue
     wall = @yard.wall(receiver)
     if @yard.can_receive(receiver, note) and letters.would_take(receiver, wall, note.tile) {
       deliveries.push(@deliver(receiver, :peg(rope, peg), hauler))
@@ -266,8 +268,8 @@ fn Summer.stop(edit self, rope: Loop, hauler: Resident) -> List<Delivery> {
   deliveries
 }
 
-fn within_reach(rope: Loop, spot: Int) -> Resident? {
-  for stop, resident in rope.stops() {
+fn Summer.within_reach(self, rope: Loop, spot: Int) -> Resident? {
+  for stop, resident in @yard.rig.stops(rope) {
     if (spot - stop * rigging.span).abs() <= reach(temperament_of(resident)) { return resident }
   }
 
@@ -287,7 +289,7 @@ fn Summer.fly(edit self, bird: Bird) -> Delivery? {
   match perch {
     :peg(rope, peg) if held is none and @yard.note_on(:peg(rope, peg)) is not none => {
       @yard.snatch(bird, rope, peg)
-      @queues[Int(rope)].forget(peg)
+      @queues[rope].forget(peg)
     }
     :balcony(receiver) if held is some(note) and @yard.can_receive(receiver, note) => {
       delivery = @deliver(receiver, :beak(bird), none)
@@ -326,7 +328,7 @@ fn Summer.deliver(edit self, receiver: Resident, carrier: Carrier, hauler: Resid
   var clues = Clues { tile: note.tile, hauler }
   if carrier is :peg(rope, peg) {
     clues.washing_of = washing_near(@yard.line(rope), peg)
-    @queues[Int(rope)].forget(peg)
+    @queues[rope].forget(peg)
   }
 
   edit heart = @hearts[Int(receiver)]

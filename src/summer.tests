@@ -1,6 +1,8 @@
+import ./samples { attic, middle, usual_loops }
+
 // Pegs a note at the sender's balcony on the upper strand, and books a turn to haul it at once.
 fn Summer.post(edit self, from: Resident, to: Resident) {
-  route = letters.route(from, to)
+  route = letters.route(@yard.rig, from, to)
   peg = @yard.line(route.on).peg_at(Place { strand: :upper, spot: route.from_spot })
   @yard.send(from, 40, to, route.on, peg)
   @queues[Int(route.on)].waiting.push(Turn { who: from, peg, spot: route.to_spot, not_before: 0 })
@@ -17,7 +19,7 @@ test "Ada hauls her note to Bruno, and so delivers his to Cleo, who thinks it's 
   var summer = Summer(1)
   summer.post(:ada, :bruno)
   summer.post(:bruno, :ada)
-  deliveries = summer.work_for(:attic, 100)
+  deliveries = summer.work_for(attic, 100)
   expect deliveries.map(got => (got.note.from, got.receiver, got.supposed))
     == [(:ada, :bruno, :ada), (:bruno, :cleo, :ada)]
   expect summer.yard.wall(:cleo).slots[0] == Tile { home: :bruno, first_slot: 40 }
@@ -26,9 +28,9 @@ test "Ada hauls her note to Bruno, and so delivers his to Cleo, who thinks it's 
 
 test "a note that arrives beside the underpants is put down to the uncle" {
   var summer = Summer(1)
-  for _ in 0..7 { summer.yard.haul(:middle, :out) }  // They're now two spots from Ines's pulley.
+  for _ in 0..7 { summer.yard.haul(middle, :out) }  // They're now two spots from Ines's pulley.
   summer.post(:ines, :gilda)
-  deliveries = summer.work_for(:middle, 100)
+  deliveries = summer.work_for(middle, 100)
   expect deliveries.map(got => (got.note.from, got.receiver, got.supposed))
     == [(:ines, :gilda, :uncle)]
 }
@@ -36,20 +38,20 @@ test "a note that arrives beside the underpants is put down to the uncle" {
 test "a note stays on the line if the wall it reaches is full" {
   var summer = Summer(1)
   for slot in 100..128 {
-    summer.yard.send(:ada, slot, :bruno, :attic, 0)
-    _ = summer.yard.receive(:bruno, :peg(:attic, 0))
+    summer.yard.send(:ada, slot, :bruno, attic, 0)
+    _ = summer.yard.receive(:bruno, :peg(attic, 0))
   }
 
   summer.post(:ada, :bruno)
-  expect summer.work_for(:attic, 100).is_empty()
-  expect summer.yard.line(:attic).pegs[0] is :note(_)
+  expect summer.work_for(attic, 100).is_empty()
+  expect summer.yard.line(attic).pegs[0] is :note(_)
 }
 
 // Moves tiles straight from one wall to another, which nobody takes to heart.
 fn Summer.hand_over(edit self, from: Resident, to: Resident, count: Int) {
   for slot in 100..100 + count {
-    @yard.send(from, slot, to, :attic, 0)
-    _ = @yard.receive(to, :peg(:attic, 0))
+    @yard.send(from, slot, to, attic, 0)
+    _ = @yard.receive(to, :peg(attic, 0))
   }
 }
 
@@ -60,8 +62,8 @@ table stretch_of(resident: Resident) -> Int {
 }
 
 test "when a loop stops, a note is taken by whoever can reach it, unless they sent it" {
-  rope = each(Loop.all)
-  sender = each(rope.stops()[..2])  // If a couple is on the loop, it's one of them.
+  rope = each(usual_loops)
+  sender = each(rigging.usual.stops(rope)[..2])  // If a couple is on the loop, it's one of them.
   fresh = Summer(1)
   for peg, load in fresh.yard.line(rope).pegs {
     if load is not :bare { continue }
@@ -69,7 +71,7 @@ test "when a loop stops, a note is taken by whoever can reach it, unless they se
     summer.yard.send(sender, 40, :ines, rope, peg)
 
     spot = min(peg, 97 - peg)
-    nearest = rope.stops()[(spot + 8) / 16]
+    nearest = rigging.usual.stops(rope)[(spot + 8) / 16]
     is_taken = nearest != sender and min(spot % 16, 16 - spot % 16) <= stretch_of(nearest)
     expect summer.stop(rope, sender).map(got => got.receiver)
       == if is_taken { [nearest] } else { [] }
@@ -81,15 +83,15 @@ test "the faithful leave a stranger's tile on the line, until their wall has 44 
   gaps = each(43, 44)
   summer.hand_over(:bruno, :milo, gaps - 28)
   summer.post(:cleo, :bruno)
-  expect summer.work_for(:attic, 100).map(got => got.receiver)
+  expect summer.work_for(attic, 100).map(got => got.receiver)
     == if gaps == 44 { [Resident.bruno] } else { [] }
 }
 
 test "the faithful take back a tile of their own" {
   var summer = Summer(1)
   summer.hand_over(:bruno, :cleo, 1)
-  summer.yard.send(:cleo, 0, :bruno, :attic, 16)
-  expect summer.stop(:attic, :cleo).map(got => got.receiver) == [:bruno]
+  summer.yard.send(:cleo, 0, :bruno, attic, 16)
+  expect summer.stop(attic, :cleo).map(got => got.receiver) == [:bruno]
 }
 
 test "every delivery of a summer follows the rules" (seed: Int) {
@@ -109,7 +111,7 @@ test "every delivery of a summer follows the rules" (seed: Int) {
       at = before.find_where(line => line.pegs.has(:note(got.note)))
       expect got.by_pigeon == (at is none)
       if at is some(index) {
-        expect Loop.all[index].stops().has(got.receiver)
+        expect rigging.usual.stops(index).has(got.receiver)
         expect summer.yard.lines[index].place(0) == before[index].place(0)
       }
     }
@@ -129,7 +131,7 @@ test "a note is pegged at its sender's balcony" (seed: Int) {
     for at, line in summer.yard.lines {
       for peg, load in line.pegs {
         if load is :note(note) and not before.has(note) {
-          expect line.place(peg).spot == Loop.all[at].spot_of(note.from)
+          expect line.place(peg).spot == rigging.usual.spot_of(at, note.from)
         }
       }
     }
@@ -160,13 +162,14 @@ test "replies don't dry up in a long summer, and no note comes back to its sende
 test "in a tick, a loop moves by at most one spot, and only if someone has hold of it" (seed: u8) {
   var summer = Summer(seed)
   for _ in 0..2 * ticks_per_day {
-    before = Loop.all.map(rope => summer.yard.line(rope).place(0).spot)
-    places = Loop.all.map(rope => summer.yard.line(rope).place(0))
+    before = usual_loops.map(rope => summer.yard.line(rope).place(0).spot)
+    places = usual_loops.map(rope => summer.yard.line(rope).place(0))
     _ = summer.step()
-    for at, rope in Loop.all {
+    for at, rope in usual_loops {
       now = summer.yard.line(rope).place(0)
       expect (now.spot - before[at]).abs() <= 1
-      expect now == places[at] or summer.hauler(rope) is some(who) and rope.stops().has(who)
+      expect now == places[at]
+        or summer.hauler(rope) is some(who) and rigging.usual.stops(rope).has(who)
     }
   }
 }
@@ -197,7 +200,7 @@ fn notes_out(summer: Summer) -> List<Note> {
 test "a pigeon's note is delivered with no hauler to blame" {
   var summer = Summer(1)
   summer.post(:ada, :bruno)
-  summer.flights[0] = pigeon.Flight { from: :roof(:west), to: :peg(:attic, 0), elapsed: 0 }
+  summer.flights[0] = pigeon.Flight { from: :roof(:west), to: :peg(attic, 0), elapsed: 0 }
   var deliveries = List<Delivery>()
   for _ in 0..2 * pigeon.flight_ticks {
     deliveries.extend(summer.fly(:gray).map(got => [got]) else [])
@@ -236,11 +239,11 @@ test "in the end, each tile is with the last person who received it" (seed: Int,
 
 test "on the last evening, all the washing is hauled back into the sun, however it was left" {
   var summer = Summer(1)
-  rope = each(Loop.all)
-  for _ in 0..each(0..2 * rope.length()) { summer.yard.haul(rope, :out) }
+  rope = each(usual_loops)
+  for _ in 0..each(0..2 * rigging.usual.length(rope)) { summer.yard.haul(rope, :out) }
 
   _ = summer.end()
-  for item in rigging.washing {
+  for item in rigging.usual.washing {
     expect summer.yard.line(item.on).place(item.peg()).spot == item.sunny_spot
   }
 }
@@ -248,8 +251,8 @@ test "on the last evening, all the washing is hauled back into the sun, however 
 test "a last note for a full wall goes across the way" {
   var summer = Summer(1)
   for slot in 100..128 {
-    summer.yard.send(:ada, slot, :cleo, :attic, 0)
-    _ = summer.yard.receive(:cleo, :peg(:attic, 0))
+    summer.yard.send(:ada, slot, :cleo, attic, 0)
+    _ = summer.yard.receive(:cleo, :peg(attic, 0))
   }
 
   summer.post(:ada, :cleo)

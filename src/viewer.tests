@@ -67,19 +67,19 @@ pub fn tiles_in(frame: Canvas) -> List<Sighting> {
   tiles
 }
 
-// The middle of each of a loop's pulleys.
-table pulleys(rope: Loop) -> [(Int, Int); 4] {
-  :attic  => [(432, 172), (848, 172), (432, 304), (848, 256)]
-  :upper  => [(848, 280), (432, 436), (848, 436), (432, 544)]
-  :middle => [(432, 568), (848, 568), (432, 676), (848, 700)]
-  :long   => [(432, 832), (848, 832), (432, 700), (848, 304)]
-}
+// The middle of each pulley of the usual loops.
+const pulleys: List<List<(Int, Int)>> = [
+  [(432, 172), (848, 172), (432, 304), (848, 256)],
+  [(848, 280), (432, 436), (848, 436), (432, 544)],
+  [(432, 568), (848, 568), (432, 676), (848, 700)],
+  [(432, 832), (848, 832), (432, 700), (848, 304)],
+]
 
 // Where the rope is. It sags by 14 pixels between pulleys, and its strands are 14 pixels apart.
 pub fn rope_at(rope: Loop, place: Place) -> Point {
   span = min(place.spot / 16, 2)
-  (x0, y0) = pulleys(rope)[span]
-  (x1, y1) = pulleys(rope)[span + 1]
+  (x0, y0) = pulleys[rope][span]
+  (x1, y1) = pulleys[rope][span + 1]
   along = place.spot - 16 * span
   sag = 14.0 * (1.0 - F64((along - 8) * (along - 8)) / 64.0)
   y = F64(y0) + F64((y1 - y0) * along) / 16.0 + sag
