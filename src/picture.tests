@@ -185,3 +185,28 @@ test "apart from their ropes, the usual summer's frames are as they always were"
   expect (frames[..] + [paint(season, 1.0, "", "")]).map(frame => digest_without_ropes(frame))
     == ["632b04457020d20e", "be8209fb2f4ec75b", "46ad901ca3e039d2"]
 }
+
+test "every span of a loop has that loop's own color" {
+  frame = paint(Summer(1), 0.0, "", "")
+  for rope in usual_loops {
+    seen = viewer.find_color(frame, viewer.dyes[rope])
+    for span in 0..3 {
+      places = List.filled_by(16, at => line.Place { strand: :upper, spot: 16 * span + at })
+      expect places.count(
+        place => seen.any(at => (at - viewer.rope_at(rope, place)).length() < 12.0)
+      ) >= 6
+    }
+  }
+}
+
+test "a rope's color is unlike any other's, and much darker than the sky from morning to dusk" {
+  progress = each(0.0, 0.8, 1.0)
+  var sky = Canvas(width, height)
+  paint_sky(edit sky, progress, progress.powi(4))
+  for at, dye in viewer.dyes {
+    expect viewer.dyes[..at].all(other => viewer.difference(dye, other) >= 100)
+    for y in 104..896 {
+      expect viewer.brightness(sky.pixel(450, y)) - viewer.brightness(dye) >= 60
+    }
+  }
+}

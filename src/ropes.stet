@@ -13,6 +13,9 @@ const brass: Color = 0xe0b04f
 const peg_wood: Color = 0xc98d4b
 const cloth_shadow: Color = 0xd5dbe8
 
+// One for each loop. They're dark, to show against the sky at dusk as well as at noon.
+const rope_colors: List<Color> = [0xa80010, 0x0828c8, 0x006c14, 0x141014, 0x8c00a0, 0x704800]
+
 // Notes come last, so that no washing hides one.
 pub fn paint(edit canvas: Canvas, yard: Courtyard, tick: Int) {
   for rope in yard.rig.loops() { paint_loop(edit canvas, yard.rig, rope) }
@@ -37,7 +40,7 @@ fn paint_loop(edit canvas: Canvas, rig: Rigging, rope: Loop) {
   for strand in Strand.all {
     for spot in 1..rig.length(rope) {
       from = on_rope(rig, rope, Place { strand, spot: spot - 1 })
-      canvas.stroke(from, on_rope(rig, rope, Place { strand, spot }), 1.2, hemp)
+      canvas.stroke(from, on_rope(rig, rope, Place { strand, spot }), 1.2, rope_colors[rope])
     }
   }
 

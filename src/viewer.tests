@@ -164,3 +164,29 @@ pub fn sweetheart_of(frame: Canvas, who: Resident) -> Resident? {
   color = frame.pixel(if who.house is :west { 411 } else { 868 }, 141 + 132 * who.storey)
   Resident.all.first_where(other => other.color == color)
 }
+
+// Red, blue, green, black, purple and brown, in the order of the loops.
+pub const dyes: List<Color> = [0xa80010, 0x0828c8, 0x006c14, 0x141014, 0x8c00a0, 0x704800]
+
+fn level(color: Color, shift: Int) -> Int { (color >> shift) & 0xff }
+
+pub fn difference(one: Color, other: Color) -> Int {
+  [16, 8, 0].sum(shift => (level(one, shift) - level(other, shift)).abs())
+}
+
+// From 0 for black to 255 for white.
+pub fn brightness(color: Color) -> Int {
+  (30 * level(color, 16) + 59 * level(color, 8) + 11 * level(color, 0)) / 100
+}
+
+// Every pixel of just that color, between the two rows of pulleys.
+pub fn find_color(frame: Canvas, color: Color) -> List<Point> {
+  var found = List<Point>()
+  for y in 104..896 {
+    for x in 432..848 {
+      if frame.pixel(x, y) == color { found.push(point(F64(x), F64(y))) }
+    }
+  }
+
+  found
+}
