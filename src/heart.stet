@@ -1,19 +1,7 @@
 // What one resident feels, whom they owe a reply, and who they suppose a tile is from.
 import ./cast { Resident }
+import ./roles { Role }
 import ./wall { Tile }
-
-pub type Temperament = faithful(partner: Resident) | dreamer | sleuth | flirt | grandmother
-
-pub table temperament_of(resident: Resident) -> Temperament {
-  :ada                               => :faithful(:bruno)
-  :bruno                             => :faithful(:ada)
-  :lupe                              => :faithful(:milo)
-  :milo                              => :faithful(:lupe)
-  :cleo or :fede or :gilda or :uncle => :dreamer
-  :elio or :ines                     => :sleuth
-  :dario                             => :flirt
-  :nonna                             => :grandmother
-}
 
 // What a resident can see when a tile arrives. `hauler` is none if nobody was hauling, and
 // `washing_of` is the owner of any laundry that came along with it.
@@ -31,7 +19,7 @@ const fondness_per_pink = 250
 const smitten = 800
 
 pub type Heart {
-  pub readonly owner: Resident,
+  pub readonly role: Role,
   pub readonly fondness: List<Int>,
   pub readonly sweetheart: Resident?,
   // Who is owed a reply, oldest first.
@@ -39,16 +27,14 @@ pub type Heart {
 }
   claim @fondness.size == Resident.all.size
   // The faithful never fall for anyone else, and the grandmother never falls for anyone.
-  claim if temperament_of(@owner) is :faithful(partner) { @sweetheart == partner }
-  claim if temperament_of(@owner) is :grandmother { @sweetheart is none }
+  claim every method { @role == old @role }
+  claim if @role.temperament is :faithful { @sweetheart == @role.sweetheart }
+  claim if @role.who is :nonna { @sweetheart is none }
 
-pub fn Heart.new(owner: Resident) -> Heart {
+pub fn Heart.new(role: Role) -> Heart {
   var fondness = List.filled(Resident.all.size, 0)
-  :faithful(partner) = temperament_of(owner)
-    else return Heart { owner, fondness, sweetheart: none, owed: [] }
-
-  fondness[Int(partner)] = smitten
-  Heart { owner, fondness, sweetheart: partner, owed: [] }
+  if role.sweetheart is some(sweetheart) { fondness[Int(sweetheart)] = smitten }
+  Heart { role, fondness, sweetheart: role.sweetheart, owed: [] }
 }
 
 pub fn Heart.fondness_for(self, other: Resident) -> Int { @fondness[Int(other)] }
@@ -56,25 +42,25 @@ pub fn Heart.fondness_for(self, other: Resident) -> Int { @fondness[Int(other)] 
 // Each temperament trusts the clues in its own order. With none to go on, anyone supposes that it
 // came from across the way.
 pub fn Heart.supposed_sender(self, clues: Clues) -> Resident {
-  claim result != @owner
+  claim result != @role.who
 
-  suspects: [Resident?; 4] = match temperament_of(@owner) {
-    :faithful(partner) => return partner
+  suspects: [Resident?; 4] = match @role.temperament {
+    :faithful => return @role.sweetheart else never
     :dreamer => [clues.washing_of, clues.hauler, @sweetheart, clues.color_of()]
     :sleuth => [clues.color_of(), @sweetheart, clues.washing_of, clues.hauler]
     :flirt | :grandmother => [clues.hauler, clues.washing_of, clues.color_of(), @sweetheart]
   }
 
   for suspect in suspects {
-    if suspect is some(other) and other != @owner { return other }
+    if suspect is some(other) and other != @role.who { return other }
   }
 
-  @owner.opposite()
+  @role.who.opposite()
 }
 
 // Takes a tile to heart, and returns the person it's supposed to be from.
 pub fn Heart.receive(edit self, clues: Clues) -> Resident {
-  claim result == (old self).supposed_sender(clues) and @owner == old @owner
+  claim result == (old self).supposed_sender(clues) and @role == old @role
   claim every other: Resident {
     if other == result {
       @fondness_for(other) > (old self).fondness_for(other)
@@ -94,7 +80,7 @@ pub fn Heart.receive(edit self, clues: Clues) -> Resident {
 
 // A rival has to be well ahead, or a resident would waver between two with every tile.
 fn Heart.would_fall_for(self, other: Resident) -> Bool {
-  if temperament_of(@owner) is :faithful(_) | :grandmother { return false }
+  if @role.temperament is :faithful | :grandmother { return false }
   fondness = @fondness_for(other)
   fondness >= smitten and @sweetheart.map(held => 2 * fondness > 3 * @fondness_for(held)) != false
 }
@@ -111,6 +97,6 @@ pub fn Heart.replied(edit self) {
 pub fn Heart.sleep(edit self) {
   claim @owed == old @owed
 
-  percent = if temperament_of(@owner) is :flirt { 35 } else { 10 }
+  percent = if @role.temperament is :flirt { 35 } else { 10 }
   for edit fondness in @fondness { fondness -= fondness * percent / 100 }
 }

@@ -8,7 +8,7 @@ fn first_tile_of(home: Resident, is_pink: Bool = false) -> Tile {
   panic("every wall has both kinds")
 }
 
-fn guess(who: Resident, clues: Clues) -> Resident { Heart(who).supposed_sender(clues) }
+fn guess(who: Resident, clues: Clues) -> Resident { Heart(Role.usual(who)).supposed_sender(clues) }
 
 test "each temperament jumps to its own conclusion" {
   clues = Clues { tile: first_tile_of(:cleo), hauler: :nonna, washing_of: :uncle }
@@ -27,7 +27,7 @@ test "a pink tile doesn't say whose it is" {
 }
 
 test "eight tiles win a heart, and a rival has to do half as well again" {
-  var heart = Heart(:gilda)
+  var heart = Heart(Role.usual(:gilda))
   tile = first_tile_of(:cleo)
   for _ in 0..8 {
     expect heart.sweetheart is none
@@ -43,7 +43,7 @@ test "eight tiles win a heart, and a rival has to do half as well again" {
 }
 
 test "replies are owed in order, and fondness fades overnight" {
-  var heart = Heart(:dario)
+  var heart = Heart(Role.usual(:dario))
   _ = heart.receive(Clues { tile: first_tile_of(:ada), hauler: :cleo })
   _ = heart.receive(Clues { tile: first_tile_of(:ada, is_pink: true), hauler: :fede })
   expect heart.owed == [:cleo, :fede]

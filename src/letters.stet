@@ -1,8 +1,9 @@
 // When a resident writes, to whom, on which loop, and with which tile.
 import random { Rng }
 import ./cast { Resident }
-import ./heart { Heart, Temperament, temperament_of }
+import ./heart { Heart }
 import ./rigging { Loop, Rigging }
+import ./roles { Role, Temperament }
 import ./wall { Slot, Tile, Wall }
 
 // Nobody writes unprompted once their wall has this many gaps, though they still reply.
@@ -13,7 +14,7 @@ const ardent = 900
 
 // The chance, each tick, of writing without being written to.
 table eagerness(temperament: Temperament) -> F64 {
-  :faithful(_)        => 0.004
+  :faithful           => 0.004
   :dreamer or :sleuth => 0.003
   :flirt              => 0.003
   :grandmother        => 0.0
@@ -21,7 +22,7 @@ table eagerness(temperament: Temperament) -> F64 {
 
 // The chance, each tick, of getting round to a reply that's owed.
 table promptness(temperament: Temperament) -> F64 {
-  :faithful(_)        => 0.02
+  :faithful           => 0.02
   :flirt              => 0.035
   :grandmother        => 0.04
   :dreamer or :sleuth => 0.014
@@ -31,15 +32,19 @@ table promptness(temperament: Temperament) -> F64 {
 // those, the flirt writes to anyone, and the others only to a sweetheart.
 pub fn addressee(rig: Rigging, heart: Heart, wall: Wall, edit rng: Rng) -> Resident? {
   claim if result is some(to) and not heart.owed.is_empty() { to == heart.owed[0] }
-  claim if heart.owner is :nonna and heart.owed.is_empty() { result is none }
+  claim if heart.role.who is :nonna and heart.owed.is_empty() { result is none }
 
-  temperament = temperament_of(heart.owner)
+  temperament = heart.role.temperament
   if heart.owed.first() is some(owed) {
     return if rng.chance(promptness(temperament)) { owed } else { none }
   }
 
   if not rng.chance(eagerness(temperament)) or wall.gaps() >= too_bare { return none }
-  if temperament is :flirt { rng.choice(rig.neighbors_of(heart.owner)) } else { heart.sweetheart }
+  if temperament is :flirt {
+    rng.choice(rig.neighbors_of(heart.role.who))
+  } else {
+    heart.sweetheart
+  }
 }
 
 // A loop, and the spots on it where a note is pegged and where it's meant to stop.
@@ -63,19 +68,19 @@ pub fn route(rig: Rigging, from: Resident, to: Resident) -> Route {
 
 // The faithful leave other people's tiles on the line, unless their own wall needs patching.
 // Everyone else takes whatever comes.
-pub fn would_take(receiver: Resident, wall: Wall, tile: Tile) -> Bool {
-  :faithful(partner) = temperament_of(receiver) else return true
-  tile.home == partner or tile.home == receiver or wall.gaps() >= too_bare
+pub fn would_take(receiver: Role, wall: Wall, tile: Tile) -> Bool {
+  partner = receiver.partner() else return true
+  tile.home == partner or tile.home == receiver.who or wall.gaps() >= too_bare
 }
 
 // A writer parts with the tile that has the lowest reluctance.
-fn reluctance(writer: Resident, tile: Tile, is_ardent: Bool) -> Int {
-  is_own = tile.home == writer
-  match temperament_of(writer) {
+fn reluctance(writer: Role, tile: Tile, is_ardent: Bool) -> Int {
+  is_own = tile.home == writer.who
+  match writer.temperament {
     // She passes on other people's colors before her own, but she's fond of pink.
     :grandmother => if tile.is_pink() { 2 } else { Int(is_own) }
     _ if tile.is_pink() => if is_ardent { 0 } else { 3 }
-    :faithful(partner) => if is_own { 1 } else if tile.home == partner { 4 } else { 2 }
+    :faithful => if is_own { 1 } else if tile.home == writer.partner() { 4 } else { 2 }
     :dreamer | :sleuth | :flirt => if is_own { 1 } else { 2 }
   }
 }
@@ -84,12 +89,12 @@ fn reluctance(writer: Resident, tile: Tile, is_ardent: Bool) -> Int {
 // from the window, a little untidily, and the flirt grabs from anywhere.
 pub fn choose_slot(heart: Heart, wall: Wall, to: Resident, edit rng: Rng) -> Slot? {
   is_ardent = heart.fondness_for(to) >= ardent and rng.chance(0.25)
-  untidiness = if temperament_of(heart.owner) is :flirt { 100 * wall.slots.size } else { 40 }
+  untidiness = if heart.role.temperament is :flirt { 100 * wall.slots.size } else { 40 }
 
   var choices = List<(Int, Int, Slot)>()
   for slot, held in wall.slots {
     tile = held else continue
-    choices.push((reluctance(heart.owner, tile, is_ardent), slot + rng.below(untidiness), slot))
+    choices.push((reluctance(heart.role, tile, is_ardent), slot + rng.below(untidiness), slot))
   }
 
   choices.min().map(((_, _, slot)) => slot)

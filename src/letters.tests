@@ -2,7 +2,7 @@ import ./heart { Clues }
 import ./samples { attic }
 
 fn heart_courted(owner: Resident, by: Resident, tiles: Int) -> Heart {
-  var heart = Heart(owner)
+  var heart = Heart(Role.usual(owner))
   for _ in 0..tiles {
     _ = heart.receive(Clues { tile: Tile { home: by, first_slot: 30 }, hauler: by })
   }
@@ -12,7 +12,7 @@ fn heart_courted(owner: Resident, by: Resident, tiles: Int) -> Heart {
 
 fn addressees(heart: Heart) -> Set<Resident> {
   var rng = random.new(1)
-  wall = Wall(heart.owner)
+  wall = Wall(heart.role.who)
   Set.of(
     List.filled_by(5000, _ => addressee(rigging.usual, heart, wall, edit rng)).filter_map(to => to)
   )
@@ -26,8 +26,9 @@ fn tiles_in_order(heart: Heart, take wall: Wall, to: Resident) -> List<Tile> {
 }
 
 test "only those with a sweetheart write first, and anyone replies" {
-  expect addressees(Heart(:ada)) == Set.of([Resident.bruno])
-  expect addressees(Heart(:cleo)).is_empty() and addressees(Heart(:nonna)).is_empty()
+  expect addressees(Heart(Role.usual(:ada))) == Set.of([Resident.bruno])
+  expect addressees(Heart(Role.usual(:cleo))).is_empty()
+    and addressees(Heart(Role.usual(:nonna))).is_empty()
   expect addressees(heart_courted(:nonna, :fede, 1)) == Set.of([Resident.fede])
 }
 
@@ -67,7 +68,7 @@ test "the faithful part with their partner's tile last, and the grandmother with
   gift = Tile { home: :bruno, first_slot: 30 }
   _ = hers.cement(gift)
   _ = nonnas.cement(gift)
-  expect tiles_in_order(Heart(:ada), hers, :bruno).last() == gift
+  expect tiles_in_order(Heart(Role.usual(:ada)), hers, :bruno).last() == gift
 
   sent = tiles_in_order(heart_courted(:nonna, :fede, 20), nonnas, :fede)
   expect sent[0] == gift and sent.last_items(27).all(tile => tile.is_pink())

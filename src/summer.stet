@@ -2,11 +2,12 @@
 import random { Rng }
 import ./cast { Resident }
 import ./courtyard { Bird, Carrier, Courtyard }
-import ./heart { Clues, Heart, Temperament, temperament_of }
+import ./heart { Clues, Heart }
 import ./letters
 import ./line { Line, Note, Place, Strand }
 import ./pigeon { Flight }
 import ./rigging { Loop, Rigging }
+import ./roles { Role, Temperament }
 import ./wall { Tile }
 
 // In one tick, a loop moves by at most one spot.
@@ -23,7 +24,7 @@ const washing_nearby = 5
 
 // How many spots from their balcony a resident will stretch for a tile.
 table reach(temperament: Temperament) -> Int {
-  :faithful(_)           => 0
+  :faithful              => 0
   :dreamer or :sleuth    => 2
   :flirt or :grandmother => 3
 }
@@ -31,7 +32,7 @@ table reach(temperament: Temperament) -> Int {
 // The most ticks that someone may need to find the courage to haul a note that they've pegged.
 // Meanwhile it goes wherever other people drag it.
 table shyness(temperament: Temperament) -> Int {
-  :faithful(_)                        => 12
+  :faithful                           => 12
   :flirt                              => 60
   :dreamer or :sleuth or :grandmother => 240
 }
@@ -60,8 +61,11 @@ pub type Summer {
   rng: Rng,
 }
   claim @hearts.size == Resident.all.size
-  claim every owner: Resident { @hearts[Int(owner)].owner == owner }
+  claim every owner: Resident { @hearts[Int(owner)].role.who == owner }
   claim every method { @yard.rig == old @yard.rig }
+  claim every method {
+    every owner: Resident { @heart(owner).role == (old self).heart(owner).role }
+  }
   claim every method {
     every tile: Tile { @yard.copies(tile) == (old @yard).copies(tile) }
   }
@@ -69,7 +73,7 @@ pub type Summer {
 pub fn Summer.new(seed: Int, rig: Rigging = rigging.usual) -> Summer {
   Summer {
     yard: Courtyard(rig),
-    hearts: Resident.all.map(owner => Heart(owner)),
+    hearts: Resident.all.map(owner => Heart(Role.usual(owner))),
     flights: Bird.all.map(bird => Flight.roosting(bird)),
     tick: 0,
     queues: rig.routes.map(_ => Queue {}),
@@ -203,7 +207,7 @@ fn Summer.consider_writing(edit self, writer: Resident) -> Note? {
     else return none
 
   @yard.send(writer, slot, to, route.on, peg)
-  not_before = @tick + @rng.below(shyness(temperament_of(writer)))
+  not_before = @tick + @rng.below(shyness(@heart(writer).role.temperament))
   @queues[route.on].waiting.push(Turn { who: writer, peg, spot: route.to_spot, not_before })
   if not @heart(writer).owed.is_empty() { @hearts[Int(writer)].replied() }
   @yard.note_on(:peg(route.on, peg))
@@ -260,7 +264,8 @@ fn Summer.stop(edit self, rope: Loop, hauler: Resident) -> List<Delivery> {
     :note(note) = @yard.line(rope).pegs[peg] else continue
     receiver = @within_reach(rope, @yard.line(rope).place(peg).spot) else continue
     wall = @yard.wall(receiver)
-    if @yard.can_receive(receiver, note) and letters.would_take(receiver, wall, note.tile) {
+    if @yard.can_receive(receiver, note)
+        and letters.would_take(@heart(receiver).role, wall, note.tile) {
       deliveries.push(@deliver(receiver, :peg(rope, peg), hauler))
     }
   }
@@ -270,7 +275,9 @@ fn Summer.stop(edit self, rope: Loop, hauler: Resident) -> List<Delivery> {
 
 fn Summer.within_reach(self, rope: Loop, spot: Int) -> Resident? {
   for stop, resident in @yard.rig.stops(rope) {
-    if (spot - stop * rigging.span).abs() <= reach(temperament_of(resident)) { return resident }
+    if (spot - stop * rigging.span).abs() <= reach(@heart(resident).role.temperament) {
+      return resident
+    }
   }
 
   none
@@ -344,7 +351,7 @@ fn Summer.deliver(edit self, receiver: Resident, carrier: Carrier, hauler: Resid
 }
 
 spec fn is_taken_to_heart(was: Heart, now: Heart, sender: Resident) -> Bool {
-  sender != was.owner
+  sender != was.role.who
     and now.fondness[Int(sender)] > was.fondness[Int(sender)]
     and now.owed == was.owed + [sender]
 }
