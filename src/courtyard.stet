@@ -4,7 +4,9 @@ import ./line { Line, Note, Way }
 import ./rigging { Loop, Rigging }
 import ./wall { Slot, Tile, Wall }
 
-pub type Bird = gray | speckled
+// A pigeon is known by its index in `beaks`.
+pub type Bird = Size
+pub type FlockSize = Int where 0 <= it <= 6
 
 pub type Courtyard {
   pub readonly rig: Rigging,
@@ -13,8 +15,7 @@ pub type Courtyard {
   pub readonly beaks: List<Note?>,
 }
   claim @walls.size == Resident.all.size and @lines.size == @rig.routes.size
-  claim @beaks.size == Bird.all.size
-  claim every method { @rig == old @rig }
+  claim every method { @rig == old @rig and @beaks.size == (old @beaks).size }
   // No tile is ever made, destroyed or copied.
   claim every method {
     every tile: Tile { @copies(tile) == (old self).copies(tile) }
@@ -59,12 +60,12 @@ spec fn keeps_walls(was: Courtyard, now: Courtyard, changed: Resident) -> Bool {
   every owner: Resident { owner == changed or now.wall(owner) == was.wall(owner) }
 }
 
-pub fn Courtyard.new(rig: Rigging = rigging.usual) -> Courtyard {
+pub fn Courtyard.new(rig: Rigging, pigeons: FlockSize) -> Courtyard {
   Courtyard {
     rig,
     walls: Resident.all.map(owner => Wall(owner)),
     lines: rig.loops().map(rope => string_up(rig, rope)),
-    beaks: List.filled(Bird.all.size, none),
+    beaks: List.filled(pigeons, none),
   }
 }
 
@@ -107,11 +108,11 @@ pub fn Courtyard.haul(edit self, rope: Loop, way: Way) {
 
 // Moves a note from its peg to a pigeon's empty beak.
 pub fn Courtyard.snatch(edit self, bird: Bird, rope: Loop, peg: Int) {
-  require @beaks[Int(bird)] is none
+  require @beaks[bird] is none
   claim @note_on(:beak(bird)) == (old self).note_on(:peg(rope, peg)) and @walls == old @walls
   claim are_still(old self, self) and keeps_loads(old self, self, :peg(rope, peg))
 
-  @beaks[Int(bird)] = @lines[rope].unpeg(peg)
+  @beaks[bird] = @lines[rope].unpeg(peg)
 }
 
 // Where a note can be while it's on its way.
@@ -120,7 +121,7 @@ pub type Carrier = peg(on: Loop, peg: Int) | beak(Bird)
 pub fn Courtyard.note_on(self, carrier: Carrier) -> Note? {
   match carrier {
     :peg(rope, peg) => if @line(rope).pegs[peg] is :note(note) { note } else { none }
-    :beak(bird) => @beaks[Int(bird)]
+    :beak(bird) => @beaks[bird]
   }
 }
 
@@ -130,7 +131,7 @@ pub fn Courtyard.any_carrier(self) -> Carrier? {
     every tile: Tile { @copies(tile) == @walls.sum(wall => wall.copies(tile)) }
   }
 
-  if @beaks.find_where(held => held is not none) is some(at) { return :beak(Bird.all[at]) }
+  if @beaks.find_where(held => held is not none) is some(at) { return :beak(at) }
   at = try @lines.find_where(line => line.pegs.any(load => load is :note(_)))
   :peg(at, @lines[at].pegs.find_where(load => load is :note(_)) else never)
 }
@@ -150,7 +151,7 @@ pub fn Courtyard.receive(edit self, receiver: Resident, carrier: Carrier) -> Not
 
   note = match carrier {
     :peg(rope, peg) => @lines[rope].unpeg(peg)
-    :beak(bird) => @beaks[Int(bird)].take() else panic("the pigeon has a note")
+    :beak(bird) => @beaks[bird].take() else panic("the pigeon has a note")
   }
 
   _ = @walls[Int(receiver)].cement(note.tile)

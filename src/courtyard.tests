@@ -14,7 +14,7 @@ fn tiles_in(yard: Courtyard) -> List<Tile> {
 }
 
 test "a new courtyard has 3,840 different tiles, and its washing is in the sun" {
-  yard = Courtyard()
+  yard = Courtyard(rigging.usual, 2)
   expect tiles_in(yard).size == 3840 and Set.of(tiles_in(yard)).size == 3840
   for item in rigging.usual.washing {
     expect yard.line(item.on).pegs[item.peg()] == :laundry(item.garment)
@@ -23,7 +23,7 @@ test "a new courtyard has 3,840 different tiles, and its washing is in the sun" 
 }
 
 test "hauling Ada's note to Bruno takes his note for her to Cleo" {
-  var yard = Courtyard()
+  var yard = Courtyard(rigging.usual, 2)
   hers = yard.line(attic).peg_at(Place { strand: :upper, spot: 0 })
   his = yard.line(attic).peg_at(Place { strand: :upper, spot: 16 })
   yard.send(:ada, 40, :bruno, attic, hers)
@@ -35,14 +35,14 @@ test "hauling Ada's note to Bruno takes his note for her to Cleo" {
   expect yard.receive(:cleo, :peg(attic, his)).to == :ada
   expect yard.wall(:cleo).slots[0] == Tile { home: :bruno, first_slot: 41 }
   expect yard.wall(:bruno).slots[41] is none
-  expect Set.of(tiles_in(yard)) == Set.of(tiles_in(Courtyard()))
+  expect Set.of(tiles_in(yard)) == Set.of(tiles_in(Courtyard(rigging.usual, 2)))
 }
 
 test "a pigeon can carry a note to a balcony that the loop doesn't serve" {
-  var yard = Courtyard()
+  var yard = Courtyard(rigging.usual, 2)
   yard.send(:ada, 40, :bruno, attic, 0)
-  yard.snatch(:gray, attic, 0)
+  yard.snatch(0, attic, 0)
   expect yard.note_on(:peg(attic, 0)) is none and tiles_in(yard).size == 3840
-  expect yard.receive(:milo, :beak(:gray)).from == :ada
+  expect yard.receive(:milo, :beak(0)).from == :ada
   expect yard.wall(:milo).slots[0] == Tile { home: :ada, first_slot: 40 }
 }

@@ -1,4 +1,5 @@
 // Runs a summer, and stops it at even intervals to take frames.
+import ./plans { Plan }
 import ./summer { Delivery, Summer, ticks_per_day }
 import ./wall { Tile }
 
@@ -27,10 +28,10 @@ pub fn Schedule.tick_of(self, frame: Int) -> Int {
 
 pub type Film { pub readonly schedule: Schedule, pub readonly season: Summer }
 
-pub fn Film.new(seed: Int, schedule: Schedule) -> Film {
-  claim identical(result.season, Summer(seed)) and result.schedule == schedule
+pub fn Film.new(seed: Int, schedule: Schedule, plan: Plan = Plan.usual()) -> Film {
+  claim identical(result.season, Summer(seed, plan)) and result.schedule == schedule
 
-  Film { schedule, season: Summer(seed) }
+  Film { schedule, season: Summer(seed, plan) }
 }
 
 // Runs the summer up to a frame, and passes on each delivery with the day that it's made on.

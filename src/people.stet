@@ -1,6 +1,6 @@
 // Paints the residents on their balconies, and the pigeons.
 import ./canvas { Canvas, Color, Point, black, blend, point, white }
-import ./cast { Resident }
+import ./cast { House, Resident }
 import ./courtyard { Bird }
 import ./layout { balcony_front, house_front, left_of, spot }
 import ./lettering
@@ -162,14 +162,15 @@ fn paint_daydream(edit canvas: Canvas, center: Point, facing: F64, color: Color)
 
 fn perch_point(season: Summer, perch: Perch) -> Point {
   match perch {
-    :roof(house) => spot(house, house_front - 40, layout.eaves - 55)
+    // The pigeons take the two roofs in turn, each farther back than the last.
+    :roof(bird) => spot(House.all[bird % 2], house_front - 40 - 50 * (bird / 2), layout.eaves - 55)
     :peg(rope, peg) => layout.on_rope(season.yard.rig, rope, season.yard.line(rope).place(peg))
     :balcony(owner) => spot(owner.house, balcony_front - 14, layout.balcony_floor(owner) - 29)
   }
 }
 
 pub fn paint_pigeon(edit canvas: Canvas, season: Summer, bird: Bird) {
-  flight = season.flights[Int(bird)]
+  flight = season.flights[bird]
   from = perch_point(season, flight.from)
   to = perch_point(season, flight.to)
   is_flying = flight.from != flight.to
@@ -186,7 +187,7 @@ pub fn paint_pigeon(edit canvas: Canvas, season: Summer, bird: Bird) {
 
   ahead = point(if heading < 0.0 { -1.0 } else { 1.0 }, 0.0)
   up = point(0.0, -1.0)
-  feathers: Color = if bird is :gray { 0x8b93a7 } else { 0xd9d2cc }
+  feathers: Color = if bird % 2 == 0 { 0x8b93a7 } else { 0xd9d2cc }
   wing = blend(feathers, black, 0.3)
 
   canvas.polygon([body, body - ahead * 19.0 + up * 3.0, body - ahead * 18.0 - up * 3.0], wing)

@@ -1,7 +1,6 @@
 // Paints one frame of the summer, from the back to the front.
 import ./canvas { Canvas, blend, point, white }
 import ./cast { House, Resident }
-import ./courtyard { Bird }
 import ./houses
 import ./layout { ground, height, width }
 import ./lettering
@@ -22,7 +21,7 @@ pub fn paint(season: Summer, progress: F64, date: Str, caption: Str) -> Canvas {
 
   for owner in Resident.all { people.paint_balcony(edit canvas, season, owner) }
   ropes.paint(edit canvas, season.yard, season.tick)
-  for bird in Bird.all { people.paint_pigeon(edit canvas, season, bird) }
+  for bird in 0..season.flights.size { people.paint_pigeon(edit canvas, season, bird) }
   paint_caption(edit canvas, date, caption)
   canvas
 }

@@ -102,13 +102,13 @@ test "a frame has each tile once, in its wall, on its peg or in its beak" (
 
 test "a tile can be followed from its peg to a pigeon's beak, and on to a wall" {
   set_time_limit(120s)
-  bird = each(Bird.all)
+  bird = each(0, 1)
   var scout = summer_after(1, 30 * summer.ticks_per_day)
-  while scout.yard.beaks[Int(bird)] is none { _ = scout.step() }
+  while scout.yard.beaks[bird] is none { _ = scout.step() }
 
   var season = summer_after(1, scout.tick - 4)
   for since_theft in -4..=pigeon.flight_ticks {
-    expect (season.yard.beaks[Int(bird)] is not none) == (0 <= since_theft < pigeon.flight_ticks)
+    expect (season.yard.beaks[bird] is not none) == (0 <= since_theft < pigeon.flight_ticks)
     expect_every_tile_once(season, paint(season, 0.5, "", ""))
     _ = season.step()
   }

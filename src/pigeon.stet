@@ -1,28 +1,24 @@
 // Where the pigeons go. They like pink, and the grandmother puts out crumbs.
 import random { Rng }
-import ./cast { House, Resident }
+import ./cast { Resident }
 import ./courtyard { Bird, Courtyard }
 import ./rigging { Loop }
 
-pub type Perch = roof(House) | peg(on: Loop, peg: Int) | balcony(Resident)
+pub type Perch = roof(Bird) | peg(on: Loop, peg: Int) | balcony(Resident)
 
 // Every flight takes this long. One that starts and ends at the same perch is a rest.
 pub const flight_ticks = 16
 
 pub data Flight { from: Perch, to: Perch, elapsed: Int }
 
-fn roost(bird: Bird) -> Perch {
-  :roof(if bird is :gray { :west } else { :east })
-}
-
 pub fn Flight.roosting(bird: Bird) -> Flight {
-  Flight { from: roost(bird), to: roost(bird), elapsed: 0 }
+  Flight { from: :roof(bird), to: :roof(bird), elapsed: 0 }
 }
 
 // Chooses where a pigeon that has just landed goes next.
 pub fn next_perch(yard: Courtyard, bird: Bird, edit rng: Rng) -> Perch {
   // A stolen note is taken to a balcony, and never back to its sender's.
-  claim if yard.beaks[Int(bird)] is some(note) { result is :balcony(who) and who != note.from }
+  claim if yard.beaks[bird] is some(note) { result is :balcony(who) and who != note.from }
 
   if yard.note_on(:beak(bird)) is some(note) {
     if note.tile.is_pink() and note.from != :nonna and rng.chance(0.8) { return :balcony(:nonna) }
@@ -37,26 +33,27 @@ pub fn next_perch(yard: Courtyard, bird: Bird, edit rng: Rng) -> Perch {
     }
   }
 
-  roost(bird)
+  :roof(bird)
 }
 
-test "with nothing on the lines, a pigeon stays on its roof" (seed: Int, bird: Bird) {
+test "with nothing on the lines, a pigeon stays on its roof" (seed: Int) {
+  bird = each(0..6)
   var rng = random.new(seed)
-  expect next_perch(Courtyard(), bird, edit rng) == roost(bird)
+  expect next_perch(Courtyard(rigging.usual, 6), bird, edit rng) == :roof(bird)
 }
 
 test "a pigeon goes for a note's peg, and takes the note to anyone but its sender" {
-  var yard = Courtyard(), rng = random.new(1)
+  var yard = Courtyard(rigging.usual, 2), rng = random.new(1)
   sender = each(Resident.all)
   is_pink = each(false, true)
   slot = yard.wall(sender).slots.find_where(held => held?.is_pink() == is_pink)
     else panic("every wall has both kinds")
 
   yard.send(sender, slot, sender.opposite(), 0, 3)
-  raids = Set.of(List.filled_by(2000, _ => next_perch(yard, :gray, edit rng)))
-  expect raids == Set.of([roost(:gray), :peg(0, 3)])
+  raids = Set.of(List.filled_by(2000, _ => next_perch(yard, 0, edit rng)))
+  expect raids == Set.of([:roof(0), :peg(0, 3)])
 
-  yard.snatch(:gray, 0, 3)
-  drops = Set.of(List.filled_by(2000, _ => next_perch(yard, :gray, edit rng)))
+  yard.snatch(0, 0, 3)
+  drops = Set.of(List.filled_by(2000, _ => next_perch(yard, 0, edit rng)))
   expect drops.size == 11 and drops.all(perch => perch is :balcony(who) and who != sender)
 }

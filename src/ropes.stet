@@ -149,7 +149,7 @@ fn paint_underpants(edit canvas: Canvas, cloth: Cloth) {
 }
 
 test "a note is painted in its own glaze, and moves when its loop is hauled" {
-  var yard = Courtyard()
+  var yard = Courtyard(rigging.usual, 2)
   yard.send(:ada, 40, :bruno, 0, 0)
   for _ in 0..8 { yard.haul(0, :out) }
 

@@ -17,7 +17,7 @@ fn painted(yard: Courtyard, tick: Int) -> Canvas {
 // The loops are hauled together, from different starts, so that one can't pass for another.
 test "notes go all the way round every loop, out on the upper strand and back on the lower" {
   set_time_limit(120s)
-  var yard = Courtyard()
+  var yard = Courtyard(rigging.usual, 2)
   for at, rope in usual_loops {
     yard.send(Resident.all[at], 40, :milo, rope, 0)
     yard.send(Resident.all[at + 4], 40, :milo, rope, 60)
@@ -40,7 +40,7 @@ test "notes go all the way round every loop, out on the upper strand and back on
 
 test "the washing goes all the way round with its loop, and is never in two places" {
   set_time_limit(120s)
-  var yard = Courtyard()
+  var yard = Courtyard(rigging.usual, 2)
   rope = each(usual_loops)
   items = rigging.usual.washing.filter(item => item.on == rope)
   for hauls in 0..98 {

@@ -6,7 +6,8 @@ import ./heart { Clues, Heart }
 import ./letters
 import ./line { Line, Note, Place, Strand }
 import ./pigeon { Flight }
-import ./rigging { Loop, Rigging }
+import ./plans { Plan }
+import ./rigging { Loop }
 import ./roles { Role, Temperament }
 import ./wall { Tile }
 
@@ -70,13 +71,16 @@ pub type Summer {
     every tile: Tile { @yard.copies(tile) == (old @yard).copies(tile) }
   }
 
-pub fn Summer.new(seed: Int, rig: Rigging = rigging.usual) -> Summer {
+pub fn Summer.new(seed: Int, plan: Plan = Plan.usual()) -> Summer {
+  claim result.yard.rig == plan.rig and result.yard.beaks.size == plan.pigeons
+  claim every owner: Resident { result.heart(owner).role == plan.role(owner) }
+
   Summer {
-    yard: Courtyard(rig),
-    hearts: Resident.all.map(owner => Heart(Role.usual(owner))),
-    flights: Bird.all.map(bird => Flight.roosting(bird)),
+    yard: Courtyard(plan.rig, plan.pigeons),
+    hearts: plan.roles.map(role => Heart(role)),
+    flights: List.filled_by(plan.pigeons, bird => Flight.roosting(bird)),
     tick: 0,
-    queues: rig.routes.map(_ => Queue {}),
+    queues: plan.rig.routes.map(_ => Queue {}),
     rng: random.new(seed),
   }
 }
@@ -92,7 +96,7 @@ pub fn Summer.step(edit self) -> List<Delivery> {
   claim @tick == old @tick + 1
 
   var deliveries = List<Delivery>()
-  for bird in Bird.all {
+  for bird in 0..@flights.size {
     invariant courtyard.are_still(old @yard, @yard)
 
     if @fly(bird) is some(delivery) { deliveries.push(delivery) }
@@ -153,7 +157,7 @@ pub fn Summer.end(edit self) -> List<Delivery> {
   }
 
   @queues = @yard.lines.map(_ => Queue {})
-  @flights = Bird.all.map(bird => Flight.roosting(bird))
+  @flights = List.filled_by(@flights.size, bird => Flight.roosting(bird))
   deliveries
 }
 
@@ -287,10 +291,10 @@ fn Summer.within_reach(self, rope: Loop, spot: Int) -> Resident? {
 fn Summer.fly(edit self, bird: Bird) -> Delivery? {
   claim courtyard.are_still(old @yard, @yard)
 
-  @flights[Int(bird)].elapsed += 1
-  if @flights[Int(bird)].elapsed < pigeon.flight_ticks { return none }
+  @flights[bird].elapsed += 1
+  if @flights[bird].elapsed < pigeon.flight_ticks { return none }
 
-  perch = @flights[Int(bird)].to
+  perch = @flights[bird].to
   held = @yard.note_on(:beak(bird))
   var delivery: Delivery? = none
   match perch {
@@ -304,11 +308,7 @@ fn Summer.fly(edit self, bird: Bird) -> Delivery? {
     else => {}
   }
 
-  @flights[Int(bird)] = Flight {
-    from: perch,
-    to: pigeon.next_perch(@yard, bird, edit @rng),
-    elapsed: 0,
-  }
+  @flights[bird] = Flight { from: perch, to: pigeon.next_perch(@yard, bird, edit @rng), elapsed: 0 }
 
   delivery
 }

@@ -200,11 +200,9 @@ fn notes_out(summer: Summer) -> List<Note> {
 test "a pigeon's note is delivered with no hauler to blame" {
   var summer = Summer(1)
   summer.post(:ada, :bruno)
-  summer.flights[0] = pigeon.Flight { from: :roof(:west), to: :peg(attic, 0), elapsed: 0 }
+  summer.flights[0] = pigeon.Flight { from: :roof(0), to: :peg(attic, 0), elapsed: 0 }
   var deliveries = List<Delivery>()
-  for _ in 0..2 * pigeon.flight_ticks {
-    deliveries.extend(summer.fly(:gray).map(got => [got]) else [])
-  }
+  for _ in 0..2 * pigeon.flight_ticks { deliveries.extend(summer.fly(0).map(got => [got]) else []) }
 
   [got] = deliveries else panic("expected one delivery")
   expect got.by_pigeon and got.note.from == :ada
