@@ -22,6 +22,10 @@ pub table Resident | title: Str | house: House | storey: Storey | color: u32 | p
   milo             | "Milo"     | :east        | 5              | 0x14b8ad   | 0xff77ad
 }
 
+pub fn Resident.from_title(title: Str) -> Resident? {
+  Resident.all.first_where(who => who.title == title)
+}
+
 // The neighbor on the same storey of the other house. The table lists each such pair together.
 pub fn Resident.opposite(self) -> Resident {
   claim result.storey == @storey and result.house != @house

@@ -1,0 +1,2 @@
+// Why one statement of a plan is refused.
+pub data Mistake { reason: Text }

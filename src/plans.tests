@@ -1,0 +1,63 @@
+import ./rigging { Washing }
+
+fn complaint(text: Str) -> Text {
+  _ = parse(text) catch e { return "{e.number}: {e.reason}" }
+  "accepted"
+}
+
+expect parse("") == Plan.usual()
+expect parse("\n \t\n#loop Ada Bruno\n  # pigeons 9") == Plan.usual()
+
+test "any loop does away with the usual loops and washing, and washing goes on the last one" {
+  rig = parse("loop Ada Bruno\nloop Milo Cleo Dario\nwashing dress 32\nwashing socks 0").rig
+  expect rig.routes == [[:ada, :bruno], [:milo, :cleo, :dario]]
+  expect rig.washing == [
+    Washing { garment: :dress, on: 1, sunny_spot: 32 },
+    Washing { garment: :socks, on: 1, sunny_spot: 0 },
+  ]
+}
+
+test "a plan may come from any editor" {
+  expect parse("\u{feff}loop\u{a0}Cleo\u{b}Milo \r\n\twashing  dress 08\r\n")
+    == parse("loop Cleo Milo\nwashing dress 8")
+}
+
+test "a loop zigzags through two or more different balconies" {
+  expect complaint("loop") == "1: a loop needs two or more balconies"
+  expect complaint("loop Ada") == "1: a loop needs two or more balconies"
+  expect complaint("loop Ada Bruno Ada") == "1: Ada is on this loop twice"
+  expect complaint("# no\n\nloop Bruno Ada Cleo\nloop") == "3: Ada and Cleo live in the same house"
+  expect complaint("loop Ada bruno") == `1: expected a neighbor's name, but found "bruno"`
+  expect complaint("loop Ada Bruno # top") == `1: expected a neighbor's name, but found "#"`
+}
+
+test "there may be six loops, and three at a balcony" {
+  three = "loop Ada Bruno\n".repeat(3)
+  six = three + "loop Cleo Dario\n".repeat(3)
+  expect parse(six).rig.routes.size == 6
+  expect complaint(six + "loop Elio Fede") == "7: there may be six loops at most"
+  expect complaint(three + "loop Cleo Bruno Elio") == "4: Bruno's balcony already has three loops"
+}
+
+test "a garment needs a loop that serves its owner, and a spot on it" {
+  expect complaint("washing socks 3\nloop Cleo Milo") == "1: there's no loop above to hang it on"
+  for (rest, reason) in [
+    ("sheet 3", "the loop above doesn't serve Nonna, who owns the sheet"),
+    ("dress 17", "this loop's spots go from 0 to 16"),
+    ("dress -1", `expected a number in plain digits, but found "-1"`),
+    ("dress 99999999999999999999", "99999999999999999999 is too large"),
+    ("Dress 3", `expected sheet, underpants, socks, shirt or dress, but found "Dress"`),
+    ("dress", "washing takes a garment and a spot"),
+    ("dress 3 4", "washing takes a garment and a spot"),
+  ] {
+    expect complaint("loop Nonna Milo\nloop Cleo Milo\nwashing {rest}") == "3: {reason}"
+  }
+}
+
+test "each loop takes three garments, at different spots" {
+  two = "loop Cleo Milo\nwashing dress 0\nwashing dress 16\n"
+  three = two + "washing socks 1\n"
+  expect parse(three + three).rig.washing.size == 6
+  expect complaint(three + "washing socks 2") == "5: a loop takes three garments at most"
+  expect complaint(two + "washing socks 16") == "4: spot 16 already has a garment"
+}
