@@ -52,3 +52,15 @@ test "replies are owed in order, and fondness fades overnight" {
   expect heart.owed == [:fede]
   expect heart.fondness_for(:cleo) == 65 and heart.fondness_for(:fede) == 163
 }
+
+test "a sweetheart from the start is loved as Ada loves Bruno, and only the faithful keep theirs" {
+  temperament = each(roles.Temperament.all[..4])
+  var heart = Heart(Role.recast(:cleo, temperament, :nonna))
+  expect heart.sweetheart == :nonna and heart.fondness.sum() == 800
+  expect heart.fondness_for(:nonna) == Heart(Role.usual(:ada)).fondness_for(:bruno)
+  for _ in 0..13 {
+    _ = heart.receive(Clues { tile: first_tile_of(:ines), hauler: :ines })
+  }
+
+  expect heart.sweetheart == if temperament is :faithful { Resident.nonna } else { :ines }
+}

@@ -5,7 +5,7 @@ import ./courtyard { FlockSize }
 import ./line { Garment }
 import ./mistake { Mistake }
 import ./rigging { Rigging }
-import ./roles { Role }
+import ./roles { Role, Temperament }
 
 pub type Plan {
   pub readonly rig: Rigging,
@@ -37,21 +37,55 @@ pub fn parse(text: Str) -> Plan {
 }
 
 // What a plan has said so far.
-type Draft { rig: Rigging = rigging.bare }
+type Draft { rig: Rigging = rigging.bare, roles: List<Role> = [], pigeons: FlockSize? = none }
 
 fn Draft.add(edit self, words: [Str]) {
   match words {
     ["loop", ..] => @rig.add_loop(words[1..].map(name => parse_name(name)))
     ["washing", garment, spot] => @rig.add_washing(parse_garment(garment), parse_number(spot))
     ["washing", ..] => fail Mistake { reason: "washing takes a garment and a spot" }
-    else => fail unexpected(words[0], "loop or washing")
+    ["pigeons", count] => @set_pigeons(parse_number(count))
+    ["pigeons", ..] => fail Mistake { reason: "pigeons takes one number" }
+    else => @cast(parse_role(words))
   }
+}
+
+fn Draft.set_pigeons(edit self, count: Int) {
+  if @pigeons is not none {
+    fail Mistake { reason: "the pigeons have already been counted" }
+  }
+
+  @pigeons = FlockSize.of(count) else fail Mistake { reason: "there may be six pigeons at most" }
+}
+
+fn Draft.cast(edit self, role: Role) {
+  if @roles.any(other => other.who == role.who) {
+    fail Mistake { reason: "{role.who.title} has already been cast" }
+  }
+
+  @roles.push(role)
 }
 
 // Whatever the plan left out stays as usual.
 fn Draft.finish(self) -> Plan {
   usual = Plan.usual()
-  Plan { ..usual, rig: if @rig.routes.is_empty() { usual.rig } else { @rig } }
+  Plan {
+    rig: if @rig.routes.is_empty() { usual.rig } else { @rig },
+    roles: usual.roles.map(role => @roles.first_where(recast => recast.who == role.who) else role),
+    pigeons: @pigeons else usual.pigeons,
+  }
+}
+
+fn parse_role(words: [Str]) -> Role {
+  who = Resident.from_title(words[0])
+    else fail unexpected(words[0], "loop, washing, pigeons or a neighbor's name")
+  if words.size is not 2 | 3 {
+    fail Mistake { reason: "{who.title} takes a temperament, and at most one sweetheart" }
+  }
+
+  temperament = Temperament.from_name(words[1])
+    else fail unexpected(words[1], "faithful, dreamer, sleuth or flirt")
+  Role.recast(who, temperament, words.get(2).map(name => parse_name(name)))
 }
 
 fn parse_name(word: Str) -> Resident {

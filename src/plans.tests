@@ -61,3 +61,43 @@ test "each loop takes three garments, at different spots" {
   expect complaint(three + "washing socks 2") == "5: a loop takes three garments at most"
   expect complaint(two + "washing socks 16") == "4: spot 16 already has a garment"
 }
+
+test "recasting someone, or counting the pigeons, leaves the rest as usual" {
+  plan = parse("Ada dreamer\nCleo faithful Nonna\npigeons 6")
+  changed = plan.roles.filter(role => role != Role.usual(role.who))
+  expect changed.map(role => (role.who, role.temperament, role.sweetheart))
+    == [(:ada, :dreamer, none), (:cleo, :faithful, :nonna)]
+  expect plan.pigeons == 6 and plan.rig == rigging.usual
+}
+
+test "a mistake in the cast or the pigeons is explained" {
+  for (statement, reason) in [
+    ("Nonna flirt", "Nonna can't be recast"),
+    ("Nonna grandmother", "Nonna can't be recast"),
+    ("Cleo grandmother", "only Nonna is a grandmother"),
+    ("Ada faithful", "Ada needs a sweetheart to be faithful to"),
+    ("Cleo sleuth Cleo", "Cleo can't be their own sweetheart"),
+    ("Dario flirt", "Dario has already been cast"),
+    ("Cleo", "Cleo takes a temperament, and at most one sweetheart"),
+    ("Cleo flirt Ada Milo", "Cleo takes a temperament, and at most one sweetheart"),
+    ("Cleo Milo", `expected faithful, dreamer, sleuth or flirt, but found "Milo"`),
+    ("Cleo flirt Romeo", `expected a neighbor's name, but found "Romeo"`),
+    ("cleo flirt", `expected loop, washing, pigeons or a neighbor's name, but found "cleo"`),
+    ("pigeons 7", "there may be six pigeons at most"),
+    ("pigeons +1", `expected a number in plain digits, but found "+1"`),
+    ("pigeons", "pigeons takes one number"),
+    ("pigeons 1 2", "pigeons takes one number"),
+  ] {
+    expect complaint("Dario flirt\n{statement}") == "2: {reason}"
+  }
+
+  expect complaint("pigeons 0\npigeons 0") == "2: the pigeons have already been counted"
+}
+
+test "any text is either accepted, or refused at its first bad line" (statements: List<Text>) {
+  text = statements.join("\n")
+  _ = parse(text) catch e {
+    expect complaint(text.lines()[..e.number - 1].join("\n")) == "accepted"
+    return
+  }
+}

@@ -1,5 +1,6 @@
 // Each resident's temperament, and whom they love when the summer begins.
 import ./cast { Resident }
+import ./mistake { Mistake }
 
 pub type Temperament = faithful | dreamer | sleuth | flirt | grandmother
 
@@ -26,6 +27,20 @@ table usual_part(who: Resident) -> (Temperament, Resident?) {
 
 pub fn Role.usual(who: Resident) -> Role {
   (temperament, sweetheart) = usual_part(who)
+  Role { who, temperament, sweetheart }
+}
+
+pub fn Role.recast(who: Resident, temperament: Temperament, sweetheart: Resident?) -> Role {
+  if who is :nonna { fail Mistake { reason: "Nonna can't be recast" } }
+  if temperament is :grandmother { fail Mistake { reason: "only Nonna is a grandmother" } }
+  if sweetheart == who {
+    fail Mistake { reason: "{who.title} can't be their own sweetheart" }
+  }
+
+  if temperament is :faithful and sweetheart is none {
+    fail Mistake { reason: "{who.title} needs a sweetheart to be faithful to" }
+  }
+
   Role { who, temperament, sweetheart }
 }
 
