@@ -21,6 +21,25 @@ pub fn Plan.usual() -> Plan {
 
 pub fn Plan.role(self, who: Resident) -> Role { @roles[Int(who)] }
 
+// The whole plan, with nothing left out, as `parse` reads it.
+pub fn Plan.statements(self) -> List<Text> {
+  var statements = List<Text>()
+  for rope, stops in @rig.routes {
+    statements.push("loop {stops.map(who => who.title).join(" ")}")
+    for item in @rig.washing_on(rope) {
+      statements.push("washing {item.garment.name} {item.sunny_spot}")
+    }
+  }
+
+  for role in @roles {
+    if role.who is :nonna { continue }
+    sweetheart = role.sweetheart.map(who => " {who.title}") else ""
+    statements.push("{role.who.title} {role.temperament.name}{sweetheart}")
+  }
+
+  statements + ["pigeons {@pigeons}"]
+}
+
 // Lines are counted from 1, including those that are skipped.
 pub data BadLine { number: Int, reason: Text }
 

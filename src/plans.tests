@@ -1,4 +1,5 @@
 import ./rigging { Washing }
+import ./samples
 
 fn complaint(text: Str) -> Text {
   _ = parse(text) catch e { return "{e.number}: {e.reason}" }
@@ -99,5 +100,11 @@ test "any text is either accepted, or refused at its first bad line" (statements
   _ = parse(text) catch e {
     expect complaint(text.lines()[..e.number - 1].join("\n")) == "accepted"
     return
+  }
+}
+
+test "a plan that's written out reads back the same" (seed: Int) {
+  for plan in [Plan.usual(), samples.random_plan(seed)] {
+    expect parse(plan.statements().join("\n")) == plan
   }
 }

@@ -88,7 +88,7 @@ pub fn Rigging.add_washing(edit self, garment: Garment, sunny_spot: Int) {
     fail Mistake { reason: "this loop's spots go from 0 to {@length(rope) - 1}" }
   }
 
-  hung = @washing.filter(item => item.on == rope)
+  hung = @washing_on(rope)
   if hung.size >= most_garments_on_loop {
     fail Mistake { reason: "a loop takes three garments at most" }
   }
@@ -110,6 +110,10 @@ pub fn Rigging.length(self, rope: Loop) -> Size { (@stops(rope).size - 1) * span
 // Returns the spot at the resident's balcony, or none if the loop doesn't go there.
 pub fn Rigging.spot_of(self, rope: Loop, resident: Resident) -> Int? {
   @stops(rope).find(resident).map(stop => stop * span)
+}
+
+pub fn Rigging.washing_on(self, rope: Loop) -> List<Washing> {
+  @washing.filter(item => item.on == rope)
 }
 
 pub fn Rigging.loops_of(self, resident: Resident) -> List<Loop> {

@@ -1,7 +1,48 @@
 // What the tests try the program on.
+import random { Rng }
+import ./cast { Resident }
+import ./line { Garment }
+import ./plans { Plan }
 import ./rigging { Loop }
 
 // The usual loops.
 pub const attic: Loop = 0
 pub const middle: Loop = 2
 pub const usual_loops: List<Loop> = [0, 1, 2, 3]
+
+// Makes up statements, and keeps each one that's accepted. Some plans are sparse, and some are
+// full.
+pub fn random_plan(seed: Int) -> Plan {
+  var rng = random.new(seed), text = "", plan = Plan.usual()
+  for _ in 0..5 + rng.below(90) {
+    longer = "{text}{random_statement(edit rng)}\n"
+    plan = plans.parse(longer) catch _ { continue }
+    text = longer
+  }
+
+  plan
+}
+
+fn random_statement(edit rng: Rng) -> Text {
+  match rng.below(12) {
+    0 | 1 => random_loop(edit rng)
+    2 => "pigeons {rng.below(7)}"
+    3..=5 => {
+      temperaments: List<Text> = ["faithful", "dreamer", "sleuth", "flirt"]
+      sweetheart = Resident.all.get(rng.below(16))?.title else ""
+      "{Resident.all[rng.below(12)].title} {temperaments[rng.below(4)]} {sweetheart}"
+    }
+    else => {
+      spot = if rng.chance(0.3) { 16 * rng.below(4) } else { rng.below(50) }
+      "washing {Garment.all[rng.below(5)].name} {spot}"
+    }
+  }
+}
+
+fn random_loop(edit rng: Rng) -> Text {
+  var houses = cast.House.all.map(house => Resident.all.filter(who => who.house == house))
+  rng.shuffle(edit houses)
+  for edit house in houses { rng.shuffle(edit house) }
+  size = 2 + rng.below(if rng.chance(0.15) { 11 } else { 2 })
+  "loop " + List.filled_by(size, at => houses[at % 2][at / 2].title).join(" ")
+}
