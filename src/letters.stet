@@ -51,7 +51,10 @@ pub fn addressee(rig: Rigging, heart: Heart, wall: Wall, edit rng: Rng) -> Resid
 pub data Route { on: Loop, from_spot: Int, to_spot: Int }
 
 // If no loop joins the two, the note is sent to the balcony nearest its addressee, in hope.
-pub fn route(rig: Rigging, from: Resident, to: Resident) -> Route {
+// Returns none if the sender is on no loop.
+pub fn route(rig: Rigging, from: Resident, to: Resident) -> Route? {
+  claim if result is some(found) { found.on < rig.routes.size and rig.stops(found.on).has(from) }
+
   var routes = List<(Int, Route)>()
   for rope, stops in rig.routes {
     from_spot = rig.spot_of(rope, from) else continue
@@ -62,7 +65,7 @@ pub fn route(rig: Rigging, from: Resident, to: Resident) -> Route {
     }
   }
 
-  (_, best) = routes.min_by(((miss, _)) => miss) else panic("everyone is on a loop")
+  (_, best) = try routes.min_by(((miss, _)) => miss)
   best
 }
 

@@ -35,7 +35,7 @@ test "only those with a sweetheart write first, and anyone replies" {
 test "a note is aimed at its addressee whenever a loop joins the two" {
   from = each(Resident.all)
   to = each(Resident.all)
-  found = route(rigging.usual, from, to)
+  found = route(rigging.usual, from, to) else panic("everyone is on a usual loop")
   expect rigging.usual.spot_of(found.on, from) == found.from_spot
     and found.to_spot != found.from_spot
   if from != to and rigging.usual.loops_of(from).any(rope => rigging.usual.stops(rope).has(to)) {
@@ -46,7 +46,7 @@ test "a note is aimed at its addressee whenever a loop joins the two" {
 test "if no loop joins two people, a note is aimed at the balcony nearest its addressee" {
   from = each(Resident.all)
   to = each(Resident.all)
-  found = route(rigging.usual, from, to)
+  found = route(rigging.usual, from, to) else panic("everyone is on a usual loop")
   target = rigging.usual.stops(found.on)[found.to_spot / 16]
   for other in rigging.usual.neighbors_of(from) {
     expect ((target.storey - to.storey).abs(), target.house != to.house)
@@ -54,7 +54,7 @@ test "if no loop joins two people, a note is aimed at the balcony nearest its ad
   }
 }
 
-expect route(rigging.usual, :ada, :milo).to_spot == rigging.usual.spot_of(attic, :dario)
+expect route(rigging.usual, :ada, :milo)?.to_spot == rigging.usual.spot_of(attic, :dario)
 
 test "pink is for someone you're very fond of" {
   cool = tiles_in_order(heart_courted(:cleo, :ada, 1), Wall(:cleo), :ada)

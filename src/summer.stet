@@ -185,7 +185,9 @@ fn Summer.consider_writing(edit self, writer: Resident) -> Note? {
   claim if result is some(note) {
     note.from == writer
       and (old @yard).wall(writer).slots.has(note.tile)
-      and any rope in 0..@yard.lines.size { @yard.line(rope).pegs.has(:note(note)) }
+      and any rope in 0..@yard.lines.size {
+        @yard.rig.stops(rope).has(writer) and @yard.line(rope).pegs.has(:note(note))
+      }
   }
 
   // The oldest reply is crossed off only when a note has gone to that person.
@@ -204,7 +206,7 @@ fn Summer.consider_writing(edit self, writer: Resident) -> Note? {
 
   to = letters.addressee(@yard.rig, @hearts[Int(writer)], @yard.walls[Int(writer)], edit @rng)
     else return none
-  route = letters.route(@yard.rig, writer, to)
+  route = letters.route(@yard.rig, writer, to) else return none
   if @queues[route.on].waiting.count(turn => turn.who == writer) >= most_turns { return none }
   peg = bare_peg_at(@yard.line(route.on), route.from_spot) else return none
   slot = letters.choose_slot(@hearts[Int(writer)], @yard.walls[Int(writer)], to, edit @rng)

@@ -2,7 +2,7 @@ import ./samples { attic, middle, usual_loops }
 
 // Pegs a note at the sender's balcony on the upper strand, and books a turn to haul it at once.
 fn Summer.post(edit self, from: Resident, to: Resident) {
-  route = letters.route(@yard.rig, from, to)
+  route = letters.route(@yard.rig, from, to) else panic("the sender is on no loop")
   peg = @yard.line(route.on).peg_at(Place { strand: :upper, spot: route.from_spot })
   @yard.send(from, 40, to, route.on, peg)
   @queues[Int(route.on)].waiting.push(Turn { who: from, peg, spot: route.to_spot, not_before: 0 })
@@ -298,4 +298,17 @@ test "sixty days tell the story in the brief" {
   pinks = summer.yard.wall(:nonna).slots.filter_map(held => held).filter(tile => tile.is_pink())
   expect pinks.size > 110 and Set.of(pinks.map(tile => tile.home)).size >= 10
   expect summer.yard.wall(:nonna).slots[..60].count(held => held?.is_pink() == true) >= 55
+}
+
+test "someone on no loop sends nothing, but may be given a pigeon's tile" {
+  var summer = Summer(1, plans.parse("loop Ada Bruno\npigeons 6"))
+  deliveries = List.filled_by(60 * ticks_per_day, _ => summer.step()).flat_map(batch => batch)
+  expect deliveries.all(got => got.note.from is :ada | :bruno)
+  expect deliveries.any(got => got.receiver is not :ada | :bruno)
+  for who in Resident.all[2..] {
+    gifts = deliveries.filter(got => got.receiver == who)
+    expect gifts.all(got => got.by_pigeon)
+    expect summer.heart(who).owed == gifts.map(got => got.supposed)
+    expect summer.yard.wall(who).gaps() == 28 - gifts.size
+  }
 }
