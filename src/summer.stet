@@ -150,15 +150,25 @@ pub fn Summer.end(edit self) -> List<Delivery> {
     deliveries.push(@deliver(receiver, carrier, none))
   }
 
-  for item in copy @yard.rig.washing {
-    while @yard.line(item.on).way_to(item.peg(), item.sunny_spot) is some(way) {
-      @yard.haul(item.on, way)
-    }
-  }
+  for rope in 0..@yard.lines.size { @haul_into_sun(rope) }
 
   @queues = @yard.lines.map(_ => Queue {})
   @flights = List.filled_by(@flights.size, bird => Flight.roosting(bird))
   deliveries
+}
+
+// The first garment is hauled the short way. If that leaves it on the lower strand, any others are
+// out of place, so the loop goes on round to where it started, when they were all in the sun.
+fn Summer.haul_into_sun(edit self, rope: Loop) {
+  washing = @yard.rig.washing_on(rope)
+  first = washing.first() else return
+  while @yard.line(rope).way_to(first.peg(), first.sunny_spot) is some(way) {
+    @yard.haul(rope, way)
+  }
+
+  while washing.any(item => @yard.line(rope).place(item.peg()).spot != item.sunny_spot) {
+    @yard.haul(rope, :out)
+  }
 }
 
 // A last note goes to its addressee, or if their wall is full, to the nearest who has room, other

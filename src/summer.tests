@@ -312,3 +312,23 @@ test "someone on no loop sends nothing, but may be given a pigeon's tile" {
     expect summer.yard.wall(who).gaps() == 28 - gifts.size
   }
 }
+
+test "any washing starts and ends in the sun, wherever it's hung and however the loop was left" {
+  first = each(0, 3, 8, 16)
+  others = each("", "washing socks 1", "washing socks 15", "washing dress 12\nwashing socks 5")
+  var summer = Summer(1, plans.parse("loop Cleo Milo\nwashing dress {first}\n{others}"))
+  expect is_all_sunny(summer)
+  for _ in 0..34 {
+    summer.yard.haul(0, :out)
+    var ended = copy summer
+    _ = ended.end()
+    expect is_all_sunny(ended)
+  }
+}
+
+fn is_all_sunny(summer: Summer) -> Bool {
+  summer.yard.rig.washing.all(item => Strand.all.any(strand => {
+    rope = summer.yard.line(item.on)
+    rope.pegs[rope.peg_at(Place { strand, spot: item.sunny_spot })] == :laundry(item.garment)
+  }))
+}
