@@ -125,3 +125,14 @@ pub fn Rigging.neighbors_of(self, resident: Resident) -> List<Resident> {
   loops = @loops_of(resident)
   Resident.all.filter(other => other != resident and loops.any(rope => @stops(rope).has(other)))
 }
+
+// The resident, and everyone whom a chain of loops joins to them, in the order of the cast.
+pub fn Rigging.joined_to(self, resident: Resident) -> List<Resident> {
+  var reached: List<Resident> = [resident], visited = 0
+  while visited < reached.size {
+    for neighbor in @neighbors_of(reached[visited]) { reached.push_unique(neighbor) }
+    visited += 1
+  }
+
+  Resident.all.filter(other => reached.has(other))
+}

@@ -1,3 +1,5 @@
+import ./samples
+
 test "every usual loop serves several balconies, and crosses the courtyard between each two" {
   stops = each(usual.routes)
   expect stops.size >= 3 and Set.of(stops).size == stops.size
@@ -17,4 +19,13 @@ test "on the usual loops, a tile can be passed from any balcony to any other" {
 
 test "everyone can reach their own washing" {
   expect usual.washing.all(item => usual.stops(item.on).has(item.garment.owner))
+}
+
+test "a chain of loops joins just those whom the model groups together" (seed: Int) {
+  rig = samples.random_plan(seed).rig
+  groups = samples.groups(rig)
+  for who in Resident.all {
+    expect rig.joined_to(who)
+      == Resident.all.filter(other => groups[Int(other)] == groups[Int(who)])
+  }
 }

@@ -46,3 +46,14 @@ fn random_loop(edit rng: Rng) -> Text {
   size = 2 + rng.below(if rng.chance(0.15) { 11 } else { 2 })
   "loop " + List.filled_by(size, at => houses[at % 2][at / 2].title).join(" ")
 }
+
+// A slow model of who is joined to whom: each loop merges the groups of everyone on it.
+pub fn groups(rig: rigging.Rigging) -> List<Int> {
+  var group_of = List.filled_by(12, at => at)
+  for stops in rig.routes {
+    merged = stops.map(who => group_of[Int(who)])
+    group_of = group_of.map(group => if merged.has(group) { merged[0] } else { group })
+  }
+
+  group_of
+}

@@ -146,7 +146,7 @@ pub fn Summer.end(edit self) -> List<Delivery> {
   var deliveries = List<Delivery>()
   while @yard.any_carrier() is some(carrier) {
     note = @yard.note_on(carrier) else panic("that carrier has a note")
-    receiver = @last_receiver(note)
+    receiver = @last_receiver(note, carrier)
     deliveries.push(@deliver(receiver, carrier, none))
   }
 
@@ -171,21 +171,43 @@ fn Summer.haul_into_sun(edit self, rope: Loop) {
   }
 }
 
-// A last note goes to its addressee, or if their wall is full, to the nearest who has room, other
-// than its sender.
-fn Summer.last_receiver(self, note: Note) -> Resident {
-  claim @yard.wall(result).has_room() and result != note.from
-  claim if @yard.wall(note.to).has_room() and note.to != note.from { result == note.to }
-  claim every other: Resident {
-    if @yard.wall(other).has_room() and other != note.from {
-      result.distance_to(note.to) <= other.distance_to(note.to)
-    }
+// A note on a loop stays among those who are joined to its sender, if any of them can take it.
+fn Summer.last_receiver(self, note: Note, carrier: Carrier) -> Resident {
+  spec joined = @yard.rig.joined_to(note.from)
+  claim if carrier is :peg(_, _)
+      and joined.any(who => @yard.wall(who).has_room() and who != note.from) {
+    is_nearest_taker(@yard, note, joined, result)
+  } else {
+    is_nearest_taker(@yard, note, Resident.all, result)
   }
 
-  Resident.all
-      .filter(resident => @yard.can_receive(resident, note))
-      .min_by(resident => resident.distance_to(note.to))
+  if carrier is :peg(_, _)
+      and @nearest_taker(note, @yard.rig.joined_to(note.from)) is some(receiver) {
+    return receiver
+  }
+
+  @nearest_taker(note, Resident.all)
     else panic("the walls have over 336 gaps, and the sender's never has most of them")
+}
+
+fn Summer.nearest_taker(self, note: Note, among: [Resident]) -> Resident? {
+  claim (result is not none) == among.any(who => @yard.wall(who).has_room() and who != note.from)
+  claim if result is some(receiver) { is_nearest_taker(@yard, note, among, receiver) }
+
+  among
+    .filter(resident => @yard.can_receive(resident, note))
+    .min_by(resident => resident.distance_to(note.to))
+}
+
+// A last note goes to its addressee, or if their wall is full, to the nearest who has room, other
+// than its sender.
+spec fn is_nearest_taker(yard: Courtyard, note: Note, among: [Resident], who: Resident) -> Bool {
+  among.has(who) and yard.wall(who).has_room() and who != note.from and every other in among {
+    if yard.wall(other).has_room() and other != note.from {
+      who.distance_to(note.to) <= other.distance_to(note.to)
+        and (other != note.to or who == note.to)
+    }
+  }
 }
 
 // Returns the note, if one is sent, so that the claims can say what it is.

@@ -332,3 +332,25 @@ fn is_all_sunny(summer: Summer) -> Bool {
     rope.pegs[rope.peg_at(Place { strand, spot: item.sunny_spot })] == :laundry(item.garment)
   }))
 }
+
+test "a last note stays on its sender's chain of loops, until all of those walls are full" {
+  var summer = Summer(1, plans.parse("loop Ada Bruno\nloop Lupe Milo\nloop Bruno Cleo"))
+  full = each(0..=2)
+  if full >= 1 { summer.hand_over(:elio, :cleo, 28) }
+  if full == 2 { summer.hand_over(:fede, :bruno, 28) }
+  summer.post(:ada, :milo)
+  expect summer.end().map(got => got.receiver) == [[Resident.cleo, :bruno, :milo][full]]
+}
+
+test "of two who are as near, the one upstairs gets a last note, whichever way the loop runs" {
+  var summer = Summer(1, plans.parse("loop Milo Elio\nloop Elio Ines Ada"))
+  summer.post(:milo, :cleo)
+  expect summer.end().map(got => got.receiver) == [:ada]
+}
+
+test "a pigeon's last note goes to its addressee, though no loops join them" {
+  var summer = Summer(1, plans.parse("loop Ada Bruno"))
+  summer.post(:ada, :milo)
+  summer.yard.snatch(1, 0, 0)
+  expect summer.end().map(got => (got.receiver, got.by_pigeon)) == [(:milo, true)]
+}
