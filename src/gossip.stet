@@ -1,12 +1,13 @@
 // Turns deliveries into the courtyard's news, and the walls into a final account.
 import ./cast { Resident }
+import ./plans { Plan }
 import ./summer { Delivery, Summer }
 
 // The grandmother is in the news for her first pink tile, and after each this many.
 const pinks_per_headline = 25
 
 pub type Gossip {
-  pub readonly headline: Text = "Ada loves Bruno, Lupe loves Milo, and Nonna has sheets to dry.",
+  pub readonly headline: Text,
   delivered: Int = 0,
   astray: Int = 0,
   misread: Int = 0,
@@ -16,7 +17,17 @@ pub type Gossip {
   beginnings: Map<(Int, Int), Delivery> = Map(),
 }
 
-pub fn Gossip.new() -> Gossip { Gossip {} }
+pub fn Gossip.new(plan: Plan = Plan.usual()) -> Gossip { Gossip { headline: first_word(plan) } }
+
+fn first_word(plan: Plan) -> Text {
+  if plan.role(:ada).sweetheart == :bruno
+      and plan.role(:lupe).sweetheart == :milo
+      and plan.rig.washing.any(item => item.garment is :sheet) {
+    "Ada loves Bruno, Lupe loves Milo, and Nonna has sheets to dry."
+  } else {
+    "Summer begins."
+  }
+}
 
 // Takes note of a delivery, and returns a sentence about it if it's news.
 pub fn Gossip.hear(edit self, got: Delivery) -> Text? {

@@ -70,3 +70,21 @@ test "the account has a row for each wall" {
   expect rows[0].words().list()[..5] == ["Wall", "of", "Loves", "Ada", "Bruno"]
   expect rows[2].words().list().join(" ") == "Bruno Ada . 293 . . . . . . . . . . 27"
 }
+
+test "the usual opening caption is kept just when it's true" {
+  for (text, is_true) in [
+    ("", true),
+    ("Ada flirt Bruno\nLupe sleuth Milo\nBruno dreamer\nMilo faithful Ada", true),
+    ("loop Nonna Milo\nwashing sheet 3", true),
+    ("loop Nonna Milo\nwashing socks 3", false),
+    ("Ada faithful Milo", false),
+    ("Lupe dreamer", false),
+  ] {
+    expect Gossip(plans.parse(text)).headline
+      == if is_true {
+        "Ada loves Bruno, Lupe loves Milo, and Nonna has sheets to dry."
+      } else {
+        "Summer begins."
+      }
+  }
+}
