@@ -2,11 +2,13 @@
 import cli
 import error
 import io
+import system
 import ./courtyard
 import ./film { Count, Film, Schedule }
 import ./gossip { Gossip }
 import ./heart
 import ./picture
+import ./plans { Plan }
 import ./summer
 
 // Every note is sent by one function and delivered by another, so their claims cover them all.
@@ -23,9 +25,11 @@ data Options {
   days: Count = 60,     // how long the summer lasts
   from_day: Count = 1,  // the day of the first frame
   frames: Count = 31,   // how many frames to save, evenly spaced, at 4 MB each
+  plan: cli.File?,      // a file that rigs the loops, casts the neighbors and counts the pigeons
+  show_plan: Bool,      // just print the whole plan in force
 } where from_day <= days, "--from-day is after the last day"
 
-Options is cli.Cli { out as "-o --out FOLDER" }
+Options is cli.Cli { out as "-o --out FOLDER", plan as "--plan FILE" }
 
 // A frame that's left from another film would pass for one of this film's, if that one was longer,
 // or if this one is cut short.
@@ -42,14 +46,20 @@ fn remove_earlier_film(folder: Path, schedule: Schedule) {
   for name in reverse names { io.remove("{folder}/{name}", durable: false) }
 }
 
-fn run(options: Options) {
+// Bytes that aren't UTF-8 do no harm in a comment, and anywhere else they make a bad line.
+fn read_plan(file: cli.File?) -> Plan {
+  path = file?.path() else return Plan.usual()
+  plans.parse(io.read(path).utf8_lossy())
+}
+
+fn run(options: Options, plan: Plan) {
   folder: Path = options.out?.path() else "frames"
   schedule = Schedule { days: options.days, from_day: options.from_day, frames: options.frames }
   io.make_folders(folder)
   _lock = io.lock("{folder}/")
   remove_earlier_film(folder, schedule)
 
-  var movie = Film(options.seed, schedule), talk = Gossip()
+  var movie = Film(options.seed, schedule, plan), talk = Gossip(plan)
   for frame in 0..schedule.frames {
     movie.wind_to(frame, (day, delivery) => {
       if talk.hear(delivery) is some(news) { Console.print("Day {day}: {news}") }
@@ -65,6 +75,19 @@ fn run(options: Options) {
 
 fn main() -> u8 {
   options = cli.read<Options>("laundry") catch e { return cli.report(e) }
-  run(options) catch e { return io.report(1, "laundry: {e}") }
+  plan = read_plan(options.plan) catch e {
+    return match e {
+      plans.BadLine(bad) =>
+        io.report(2, "laundry: line {bad.number}: {system.unquoted_line(bad.reason)}")
+      io.Error(reason) => io.report(1, "laundry: {reason}")
+    }
+  }
+
+  if options.show_plan {
+    for statement in plan.statements() { Console.print(statement) }
+    return 0
+  }
+
+  run(options, plan) catch e { return io.report(1, "laundry: {e}") }
   0
 }

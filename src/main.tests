@@ -204,3 +204,182 @@ test "two runs that share a folder leave one of their films, whole" with scenari
   set_time_limit(120s)
   with_tool(() => check_concurrent("--days 1 --frames 2", "--days 2 --from-day 2 --frames 2"))
 }
+
+const usual_plan = """
+  loop Ada Bruno Cleo Dario
+  washing dress 26
+  loop Dario Elio Fede Nonna
+  washing sheet 42
+  washing shirt 5
+  loop Nonna Gilda Uncle Ines
+  washing sheet 11
+  washing underpants 39
+  loop Lupe Milo Uncle Dario
+  washing socks 10
+  Ada faithful Bruno
+  Bruno faithful Ada
+  Cleo dreamer
+  Dario flirt
+  Elio sleuth
+  Fede dreamer
+  Gilda dreamer
+  Uncle dreamer
+  Ines sleuth
+  Lupe faithful Milo
+  Milo faithful Lupe
+  pigeons 2
+
+  """
+
+fn run_plan(plan: [u8], arguments: Str) -> CommandResult {
+  write_file("yard.txt", plan)
+  run_command("--plan yard.txt {arguments}")
+}
+
+fn has_folder(path: Path) -> Bool {
+  var is_there = false
+  main_host().edit_disk(disk => {
+    with Fs, Disk, FileInfo, FileControl = edit disk {
+      is_there = io.exists(path) catch e { panic("{e}") }
+    }
+  })
+
+  is_there
+}
+
+test "it shows the whole plan in force, and makes no frames" with scenarios {
+  plan = "# Uncle gets ideas\npigeons 0\nUncle  flirt Nonna\n\nloop Uncle Gilda Nonna\n  washing underpants 32\n"
+    + "Ada dreamer\nwashing sheet 0\nloop Milo\tCleo\nCleo faithful Milo"
+  shown = """
+    loop Uncle Gilda Nonna
+    washing underpants 32
+    washing sheet 0
+    loop Milo Cleo
+    Ada dreamer
+    Bruno faithful Ada
+    Cleo faithful Milo
+    Dario flirt
+    Elio sleuth
+    Fede dreamer
+    Gilda dreamer
+    Uncle flirt Nonna
+    Ines sleuth
+    Lupe faithful Milo
+    Milo faithful Lupe
+    pigeons 0
+
+    """
+
+  with_tool(() => {
+    expect run_command("--show-plan") == CommandResult { stdout: usual_plan }
+    expect run_plan(plan, "--show-plan") == CommandResult { stdout: shown }
+    expect not has_folder("frames")
+
+    story = run_plan(plan, "--frames 1")
+    expect story.exit_code == 0 and has_folder("frames")
+    expect run_plan(shown, "--frames 1") == story
+  })
+}
+
+test "the usual plan tells the usual story" with scenarios {
+  story = """
+    Day 3: Nonna has had 1 pink tile. She only wanted to dry her sheets.
+    Day 9: Elio falls for Dario. It began when Elio got a tile that Dario meant for Fede.
+    Day 9: Gilda falls for Nonna. It began when a pigeon gave Nonna a tile that Ada meant for Bruno.
+    Day 10: Uncle falls for Nonna. It began when Uncle got a tile that Gilda meant for Cleo.
+
+    Wall of  Loves    Ada Bruno  Cleo Dario  Elio  Fede Nonna Gilda Uncle  Ines  Lupe  Milo  Pink
+    Ada      Bruno    271    24     2     .     .     .     .     .     .     .     .     .    20
+    Bruno    Ada       22   265     .     .     .     .     .     .     .     .     .     .    31
+    Cleo     -          .     4   285     4     .     .     .     .     .     .     .     .    27
+    Dario    -          .     .     4   254    10     4     1     .    11     .     .     1    27
+    Elio     Dario      .     .     .    14   271    15     .     .     1     .     .     .    27
+    Fede     -          .     .     .     8    12   273     .     1     .     .     .     .    27
+    Nonna    -          .     .     .     .     .     .   286     .     .     .     .     .    35
+    Gilda    Nonna      .     .     2     .     .     1     6   285     4     .     .     .    26
+    Uncle    Nonna      .     .     .    12     .     .     .     7   270     6     1     1    28
+    Ines     -          .     .     .     .     .     .     .     .     6   287     1     .    27
+    Lupe     Milo       .     .     .     1     .     .     .     .     .     .   264    30    24
+    Milo     Lupe       .     .     .     .     .     .     .     .     1     .    27   261    25
+
+    315 delivered, 78 to the wrong balcony, 65 put down to the wrong sender, 13 by pigeon.
+
+    """
+
+  with_tool(() => {
+    expect run_plan(usual_plan, "--days 10 --frames 1") == CommandResult { stdout: story }
+    expect run_command("--days 10 --frames 1 --out unplanned") == CommandResult { stdout: story }
+    is_same = frames_in("frames") == frames_in("unplanned")
+    expect is_same
+  })
+}
+
+test "if nobody on a loop has cause to write, nothing happens all summer" with scenarios {
+  story = """
+
+    Wall of  Loves    Ada Bruno  Cleo Dario  Elio  Fede Nonna Gilda Uncle  Ines  Lupe  Milo  Pink
+    Ada      Bruno    293     .     .     .     .     .     .     .     .     .     .     .    27
+    Bruno    Ada        .   293     .     .     .     .     .     .     .     .     .     .    27
+    Cleo     -          .     .   293     .     .     .     .     .     .     .     .     .    27
+    Dario    -          .     .     .   293     .     .     .     .     .     .     .     .    27
+    Elio     -          .     .     .     .   293     .     .     .     .     .     .     .    27
+    Fede     -          .     .     .     .     .   293     .     .     .     .     .     .    27
+    Nonna    -          .     .     .     .     .     .   293     .     .     .     .     .    27
+    Gilda    -          .     .     .     .     .     .     .   293     .     .     .     .    27
+    Uncle    -          .     .     .     .     .     .     .     .   293     .     .     .    27
+    Ines     Nonna      .     .     .     .     .     .     .     .     .   293     .     .    27
+    Lupe     Milo       .     .     .     .     .     .     .     .     .     .   293     .    27
+    Milo     Lupe       .     .     .     .     .     .     .     .     .     .     .   293    27
+
+    0 delivered, 0 to the wrong balcony, 0 put down to the wrong sender, 0 by pigeon.
+
+    """
+
+  with_tool(() => {
+    expect run_plan("loop Cleo Fede\nwashing dress 8\nInes sleuth Nonna\npigeons 6\n", "--frames 1")
+      == CommandResult { stdout: story }
+  })
+}
+
+test "a mistake in a plan is reported by its line, and nothing is made or removed" with scenarios {
+  (plan, complaint) = each(
+    (
+      "# Ada and Cleo live in the same house\n\nloop Bruno Ada Cleo\npigeons 7\n",
+      "line 3: Ada and Cleo live in the same house",
+    ),
+    (
+      "loop Uncle Ines\nloop Ada Bruno\nwashing underpants 8\n",
+      "line 3: the loop above doesn't serve Uncle, who owns the underpants",
+    ),
+    (
+      "loop Ada Dario\nloop Cleo Dario\nloop Elio Dario\nloop Dario Lupe\n",
+      "line 4: Dario's balcony already has three loops",
+    ),
+    ("Cleo faithful Nonna\nNonna flirt\n", "line 2: Nonna can't be recast"),
+  )
+
+  with_tool(() => {
+    write_file("frames/frame-0000.ppm", "earlier")
+    for arguments in ["--frames 1", "--show-plan", "--out new"] {
+      expect run_plan(plan, arguments)
+        == CommandResult { exit_code: 2, stderr: "laundry: {complaint}\n" }
+    }
+
+    expect read_file("frames/frame-0000.ppm") == "earlier" and not has_folder("new")
+  })
+}
+
+test "it says so if it can't read the plan, and makes nothing" with scenarios {
+  with_tool(() => {
+    expect run_command("--plan nowhere")
+      == CommandResult { exit_code: 1, stderr: "laundry: \"nowhere\": no such file or folder\n" }
+    expect not has_folder("frames")
+  })
+}
+
+test "bytes that aren't UTF-8 are a mistake only outside a comment" with scenarios {
+  with_tool(() => {
+    result = run_plan(concat(["# caf", [0xe9], "\npigeons ", [0xff]]), "--show-plan")
+    expect result.exit_code == 2 and result.stderr.starts_with("laundry: line 2: ")
+  })
+}
