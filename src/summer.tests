@@ -354,3 +354,66 @@ test "a pigeon's last note goes to its addressee, though no loops join them" {
   summer.yard.snatch(1, 0, 0)
   expect summer.end().map(got => (got.receiver, got.by_pigeon)) == [(:milo, true)]
 }
+
+type Days = Int where 0 <= it <= 40
+
+fn expect_rules_hold(plan: Plan, seed: Int, days: Int) {
+  var summer = Summer(seed, plan), holders = Map<Tile, Resident>(), deliveries = List<Delivery>()
+  expect is_all_sunny(summer)
+  for _ in 0..days * ticks_per_day {
+    for got in summer.step() {
+      expect got.by_pigeon
+        or plan.rig.routes.any(stops => stops.has(got.note.from) and stops.has(got.receiver))
+      deliveries.push(got)
+    }
+  }
+
+  // Two walls start with 56 gaps. So with no pigeons, someone joined to a sender always has room.
+  expect Resident.all.all(who => summer.yard.wall(who).gaps() + summer.heart(who).owed.size <= 44)
+
+  for got in deliveries + summer.end() {
+    expect (holders.get(got.note.tile) else got.note.tile.home) == got.note.from
+    expect got.receiver != got.note.from and (plan.pigeons > 0 or not got.by_pigeon)
+    expect plan.rig.routes.any(stops => stops.has(got.note.from))
+    holders[got.note.tile] = got.receiver
+  }
+
+  groups = samples.groups(plan.rig)
+  var tiles = List<Tile>()
+  for owner in Resident.all {
+    for tile in summer.yard.wall(owner).slots.filter_map(held => held) {
+      expect (holders.get(tile) else tile.home) == owner
+      expect plan.pigeons > 0 or groups[Int(tile.home)] == groups[Int(owner)]
+      tiles.push(tile)
+    }
+  }
+
+  expect tiles.size == 3840 and Set.of(tiles).size == 3840 and is_all_sunny(summer)
+}
+
+test "any planned summer follows the rules" (plan_seed: Int, seed: Int, days: Days) {
+  set_time_limit(120s)
+  expect_rules_hold(samples.random_plan(plan_seed), seed, days)
+}
+
+test "with no pigeons, no tile leaves its chain of loops" (plan_seed: Int, seed: Int, days: Days) {
+  set_time_limit(120s)
+  statements =
+    samples.random_plan(plan_seed).statements().filter(text => not text.starts_with("pigeons"))
+  expect_rules_hold(plans.parse("{statements.join("\n")}\npigeons 0"), seed, days)
+}
+
+test "with no pigeons, no tile reaches a sweetheart on another chain of loops" {
+  plan = plans.parse("""
+    loop Ada Bruno
+    loop Lupe Milo
+    loop Cleo Dario
+    Ada faithful Milo
+    Bruno faithful Lupe
+    Lupe sleuth Nonna
+    Cleo faithful Ines
+    pigeons 0
+    """)
+
+  expect_rules_hold(plan, each(1..=3), each(1, 60, 200))
+}
