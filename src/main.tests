@@ -383,3 +383,12 @@ test "bytes that aren't UTF-8 are a mistake only outside a comment" with scenari
     expect result.exit_code == 2 and result.stderr.starts_with("laundry: line 2: ")
   })
 }
+
+test "a plan's first frame is of that plan, under its own caption" with scenarios {
+  with_tool(() => {
+    expect run_plan("loop Cleo Milo", "--days 1 --frames 2").exit_code == 0
+    season = summer.Summer(1, plans.parse("loop Cleo Milo"))
+    is_same = saved_frame(0) == picture.paint(season, 0.0, "Day 1", "Summer begins.")
+    expect is_same
+  })
+}

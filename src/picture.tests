@@ -2,6 +2,7 @@ import codec
 import sha256
 import ./canvas { Point }
 import ./line
+import ./plans
 import ./samples { usual_loops }
 import ./viewer { Hue, Sighting }
 import ./wall { Tile }
@@ -9,8 +10,8 @@ import ./pigeon
 
 type Ticks = Int where 0 <= it <= 20 * summer.ticks_per_day
 
-fn summer_after(seed: Int, ticks: Int) -> Summer {
-  var season = Summer(seed)
+fn summer_after(seed: Int, ticks: Int, plan: plans.Plan = plans.Plan.usual()) -> Summer {
+  var season = Summer(seed, plan)
   for _ in 0..ticks { _ = season.step() }
   season
 }
@@ -27,10 +28,12 @@ fn expect_true_record(season: Summer, frame: Canvas) {
 
 fn pegged_notes(season: Summer) -> List<(Point, Tile)> {
   var notes = List<(Point, Tile)>()
-  for rope in usual_loops {
+  for rope in 0..season.yard.lines.size {
     for peg, load in season.yard.line(rope).pegs {
       :note(note) = load else continue
-      notes.push((viewer.note_at(rope, season.yard.line(rope).place(peg)), note.tile))
+      notes.push(
+        (viewer.note_at(rope, season.yard.line(rope).place(peg), season.yard.rig), note.tile)
+      )
     }
   }
 
@@ -187,13 +190,14 @@ test "apart from their ropes, the usual summer's frames are as they always were"
 }
 
 test "every span of a loop has that loop's own color" {
-  frame = paint(Summer(1), 0.0, "", "")
-  for rope in usual_loops {
+  plan = plans.parse(each("", samples.crowded))
+  frame = paint(Summer(1, plan), 0.0, "", "")
+  for rope, stops in plan.rig.routes {
     seen = viewer.find_color(frame, viewer.dyes[rope])
-    for span in 0..3 {
+    for span in 0..stops.size - 1 {
       places = List.filled_by(16, at => line.Place { strand: :upper, spot: 16 * span + at })
       expect places.count(
-        place => seen.any(at => (at - viewer.rope_at(rope, place)).length() < 12.0)
+        place => seen.any(at => (at - viewer.rope_at(rope, place, plan.rig)).length() < 12.0)
       ) >= 6
     }
   }
@@ -207,6 +211,79 @@ test "a rope's color is unlike any other's, and much darker than the sky from mo
     expect viewer.dyes[..at].all(other => viewer.difference(dye, other) >= 100)
     for y in 104..896 {
       expect viewer.brightness(sky.pixel(450, y)) - viewer.brightness(dye) >= 60
+    }
+  }
+}
+
+test "a loop that isn't rigged isn't painted" {
+  frame = paint(Summer(1, plans.parse("loop Cleo Dario")), 0.0, "", "")
+  expect viewer.find_color(frame, viewer.dyes[0]).all(at => 295.0 <= at.y <= 327.0)
+  expect viewer.dyes[1..].all(dye => viewer.find_color(frame, dye).is_empty())
+}
+
+test "a plan's first and last frames show its washing in the sun, and its sweethearts" {
+  plan = plans.parse(samples.crowded)
+  days = each(0, 3, 30)
+  var season = summer_after(1, days * summer.ticks_per_day, plan)
+  if days > 0 { _ = season.end() }
+  frame = paint(season, 0.5, "", "")
+  seen = plan.rig.washing.filter(item => {
+    hooks = line.Strand.all.map(
+      strand => viewer.rope_at(item.on, line.Place { strand, spot: item.sunny_spot }, plan.rig)
+    )
+    hooks.any(hook => viewer.is_hanging(frame, item.garment, hook, steepest: 2))
+  })
+
+  expect seen == plan.rig.washing
+  for who in Resident.all {
+    expect viewer.sweetheart_of(frame, who)
+      == if days == 0 { plan.role(who).sweetheart } else { season.heart(who).sweetheart }
+  }
+}
+
+test "each pigeon starts and ends in its own place on a roof" {
+  count = each(0..=6)
+  ticks = each(0, 4000)
+  var season = summer_after(1, ticks, plans.parse("pigeons {count}"))
+  if ticks > 0 { _ = season.end() }
+  var birds = List<Point>()
+  for neck in viewer.pigeon_necks(paint(season, 0.5, "", "")) {
+    if birds.all(bird => (bird - neck).length() > 40.0) { birds.push(neck) }
+  }
+
+  expect birds.size == count
+  expect birds.all(bird => 30.0 < bird.y < 50.0 and 120.0 < min(bird.x, 1280.0 - bird.x) < 330.0)
+}
+
+test "whatever the plan, no wall is hidden, and the last frame shows all 3,840 tiles" (
+  seed: Int,
+  ticks: Ticks,
+) {
+  set_time_limit(120s)
+  var season = summer_after(seed, ticks, samples.random_plan(seed))
+  expect_true_record(season, paint(season, 0.5, "", ""))
+  _ = season.end()
+  frame = paint(season, 1.0, "", "")
+  expect_true_record(season, frame)
+  expect viewer.tiles_in(frame).size == 3840
+}
+
+test "on crowded loops too, a frame has each tile once" {
+  plan = plans.parse(samples.crowded.replace("pigeons 6", "pigeons 2"))
+  season = summer_after(1, each(1..=6) * 1000, plan)
+  expect_every_tile_once(season, paint(season, 0.5, "", ""))
+}
+
+test "no pigeon crosses a wall on its way to or from the back of a roof" {
+  var season = Summer(1, plans.parse(samples.crowded)), trails = Canvas(width, height)
+  for _ in 0..20 * summer.ticks_per_day {
+    _ = season.step()
+    for bird in 0..6 { people.paint_pigeon(edit trails, season, bird) }
+  }
+
+  for y in 104..884 {
+    for x in 18..338 {
+      expect trails.pixel(x, y) == 0 and trails.pixel(1279 - x, y) == 0
     }
   }
 }

@@ -72,3 +72,20 @@ test "both strands are painted, all the way along" {
     expect viewer.color_at(frame, viewer.rope_at(rope, after_hauls(peg, 0))) != canvas.black
   }
 }
+
+test "any loop has a brass pulley at each of its balconies, and two strands between them" (
+  seed: Int,
+) {
+  rig = samples.random_plan(seed).rig
+  for rope, stops in rig.routes {
+    var frame = Canvas(layout.width, layout.height)
+    paint_loop(edit frame, rig, rope)
+    for (x, y) in viewer.pulleys(rope, rig) { expect frame.pixel(x + 3, y) == 0xe0b04f }
+    for strand in Strand.all {
+      for spot in 0..=16 * (stops.size - 1) {
+        expect viewer.color_at(frame, viewer.rope_at(rope, Place { strand, spot }, rig))
+          != canvas.black
+      }
+    }
+  }
+}

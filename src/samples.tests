@@ -57,3 +57,22 @@ pub fn groups(rig: rigging.Rigging) -> List<Int> {
 
   group_of
 }
+
+// As many loops and pigeons as there may be, with a loop through everyone and two very steep ones.
+pub const crowded = """
+  loop Ada Bruno Cleo Dario Elio Fede Nonna Gilda Uncle Ines Lupe Milo
+  washing sheet 108
+  washing socks 175
+  washing dress 0
+  loop Uncle Bruno
+  washing underpants 6
+  loop Ada Milo
+  loop Lupe Dario Nonna
+  washing shirt 20
+  loop Cleo Fede
+  loop Cleo Fede
+  Cleo sleuth Nonna
+  Ada dreamer
+  Dario flirt Ines
+  pigeons 6
+  """

@@ -4,7 +4,7 @@
 import ./canvas { Canvas, Color, Point, black, blend, point, white }
 import ./cast { Resident }
 import ./line { Garment, Place, Strand }
-import ./rigging { Loop }
+import ./rigging { Loop, Rigging }
 import ./wall { Cell }
 
 pub fn from_ppm(ppm: [u8]) -> Canvas {
@@ -67,8 +67,15 @@ pub fn tiles_in(frame: Canvas) -> List<Sighting> {
   tiles
 }
 
-// The middle of each pulley of the usual loops.
-const pulleys: List<List<(Int, Int)>> = [
+// The middle of each of a loop's pulleys. At a balcony, later loops have the lower ones.
+pub fn pulleys(rope: Loop, rig: Rigging) -> List<(Int, Int)> {
+  rig.routes[rope].map(who => {
+    later = rig.routes[rope + 1..].count(stops => stops.has(who))
+    (if who.house is :west { 432 } else { 848 }, 172 + 132 * who.storey - 24 * later)
+  })
+}
+
+expect List.filled_by(4, rope => pulleys(rope, rigging.usual)) == [
   [(432, 172), (848, 172), (432, 304), (848, 256)],
   [(848, 280), (432, 436), (848, 436), (432, 544)],
   [(432, 568), (848, 568), (432, 676), (848, 700)],
@@ -76,10 +83,11 @@ const pulleys: List<List<(Int, Int)>> = [
 ]
 
 // Where the rope is. It sags by 14 pixels between pulleys, and its strands are 14 pixels apart.
-pub fn rope_at(rope: Loop, place: Place) -> Point {
-  span = min(place.spot / 16, 2)
-  (x0, y0) = pulleys[rope][span]
-  (x1, y1) = pulleys[rope][span + 1]
+pub fn rope_at(rope: Loop, place: Place, rig: Rigging = rigging.usual) -> Point {
+  hubs = pulleys(rope, rig)
+  span = min(place.spot / 16, hubs.size - 2)
+  (x0, y0) = hubs[span]
+  (x1, y1) = hubs[span + 1]
   along = place.spot - 16 * span
   sag = 14.0 * (1.0 - F64((along - 8) * (along - 8)) / 64.0)
   y = F64(y0) + F64((y1 - y0) * along) / 16.0 + sag
@@ -87,7 +95,9 @@ pub fn rope_at(rope: Loop, place: Place) -> Point {
 }
 
 // The middle of a note that's pegged at a place.
-pub fn note_at(rope: Loop, place: Place) -> Point { rope_at(rope, place) + point(0.0, 9.0) }
+pub fn note_at(rope: Loop, place: Place, rig: Rigging = rigging.usual) -> Point {
+  rope_at(rope, place, rig) + point(0.0, 9.0)
+}
 
 pub fn color_at(frame: Canvas, at: Point) -> Color {
   frame.pixel(at.x.to_int_clamped(0, frame.width - 1), at.y.to_int_clamped(0, frame.height - 1))
@@ -105,9 +115,10 @@ table cut_of(garment: Garment) -> Cut {
 }
 
 // Says whether the garment hangs from the rope at a point, by a peg on either side of it.
-fn is_hanging(frame: Canvas, garment: Garment, at: Point) -> Bool {
+// `steepest` is the greatest slope to try. No usual rope with washing needs more than 1.
+pub fn is_hanging(frame: Canvas, garment: Garment, at: Point, steepest: Int = 1) -> Bool {
   Cut { pegs, patch, cloth } = cut_of(garment)
-  for rise in -pegs..=pegs {
+  for rise in -steepest * pegs..=steepest * pegs {
     reach = point(F64(pegs), F64(rise))
     below = point(F64(patch.0), F64(patch.1) + F64(rise * patch.0) / F64(pegs))
     if color_at(frame, at - reach) == 0xc98d4b
