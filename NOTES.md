@@ -1,9 +1,9 @@
 # Notes
 
 ## Open questions
-- Should washing that a plan hangs at a pulley hide what's behind it? It can cover that pulley, and
-  the neighbor or their thought bubble, even in the first and last frames, though never a wall.
-  Passing washing does so in the usual summer too, so painting them in front would change its frames.
+- Should washing hide what a plan hangs it in front of? At a balcony it can cover pulleys or a face,
+  and garments that are close together overlap, even in the last frame. The ticket allows those
+  spots, so they're accepted. Washing never covers a wall.
 
 ## Rules that must always hold
 These hold with no plan, and for every plan that's accepted.
@@ -52,6 +52,8 @@ These hold with no plan, and for every plan that's accepted.
   with no second name starts with no sweetheart.
 - A plan that's mistaken or unreadable stops the run before anything is printed, made or removed.
 - Before the last frame, a tile that's out of its wall can be hidden by a pigeon or by another note.
+- If any sunny spot is within two spots of a pulley, thought bubbles are painted in front of the
+  washing. Otherwise, as in the usual summer, washing can hide one as it passes.
 - Frames are evenly spaced from the morning of `--from-day` to the end, and a lone frame shows the
   end. The gossip covers the whole summer either way.
 - A run begins by removing the frames that it's going to replace. If the folder has any that wouldn't

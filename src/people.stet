@@ -5,6 +5,7 @@ import ./courtyard { Bird }
 import ./layout { balcony_front, house_front, left_of, spot }
 import ./lettering
 import ./pigeon { Perch }
+import ./rigging { Loop }
 import ./ropes
 import ./summer { Summer }
 
@@ -73,13 +74,20 @@ pub fn paint_balcony(edit canvas: Canvas, season: Summer, owner: Resident) {
   lettering.write(edit canvas, name_left, name_top, owner.title, white)
 }
 
-fn paint_resident(edit canvas: Canvas, season: Summer, who: Resident) {
-  look = looks(who)
+// Where a resident stands. `facing` is 1 toward the east, and a hauler leans that way.
+data Pose { facing: F64, hauled: Loop?, waist: Point, head: Point }
+
+fn Pose.new(season: Summer, who: Resident) -> Pose {
   facing = if who.house is :west { 1.0 } else { -1.0 }
   hauled = season.yard.rig.loops().first_where(rope => season.hauler(rope) == who)
   waist = spot(who.house, house_front + 34, layout.balcony_floor(who) - 26)
   lean = if hauled is none { 0.0 } else { 3.0 * facing }
-  head = waist + point(lean, -38.0)
+  Pose { facing, hauled, waist, head: waist + point(lean, -38.0) }
+}
+
+fn paint_resident(edit canvas: Canvas, season: Summer, who: Resident) {
+  look = looks(who)
+  Pose { facing, hauled, waist, head } = Pose(season, who)
 
   if look.style is :long {
     canvas.oval(head + point(-3.0 * facing, 6.0), point(12.0, 17.0), look.hair)
@@ -102,9 +110,7 @@ fn paint_resident(edit canvas: Canvas, season: Summer, who: Resident) {
     canvas.stroke(shoulder, hand, 4.5, look.skin)
   }
 
-  if season.heart(who).sweetheart is some(sweetheart) {
-    paint_daydream(edit canvas, head + point(29.0 * facing, -20.0), facing, sweetheart.color)
-  }
+  paint_daydream(edit canvas, season, who)
 }
 
 fn paint_head(edit canvas: Canvas, head: Point, facing: F64, look: Looks) {
@@ -145,7 +151,10 @@ fn paint_head(edit canvas: Canvas, head: Point, facing: F64, look: Looks) {
 }
 
 // A thought bubble, with a heart in the sweetheart's color.
-fn paint_daydream(edit canvas: Canvas, center: Point, facing: F64, color: Color) {
+pub fn paint_daydream(edit canvas: Canvas, season: Summer, who: Resident) {
+  color = season.heart(who).sweetheart?.color else return
+  Pose { facing, head, .. } = Pose(season, who)
+  center = head + point(29.0 * facing, -20.0)
   canvas.disc(center + point(-14.0 * facing, 11.0), 2.5, white)
   canvas.disc(center, 13.0, white)
   for side in [-1.0, 1.0] { canvas.disc(center + point(4.2 * side, -2.5), 5.0, color) }

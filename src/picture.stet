@@ -21,6 +21,12 @@ pub fn paint(season: Summer, progress: F64, date: Str, caption: Str) -> Canvas {
 
   for owner in Resident.all { people.paint_balcony(edit canvas, season, owner) }
   ropes.paint(edit canvas, season.yard, season.tick)
+
+  // Washing may hide a sweetheart as it passes, but not by having its sunny spot there.
+  if season.yard.rig.washing.any(item => item.is_at_balcony()) {
+    for owner in Resident.all { people.paint_daydream(edit canvas, season, owner) }
+  }
+
   for bird in 0..season.flights.size { people.paint_pigeon(edit canvas, season, bird) }
   paint_caption(edit canvas, date, caption)
   canvas

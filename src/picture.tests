@@ -287,3 +287,13 @@ test "no pigeon crosses a wall on its way to or from the back of a roof" {
     }
   }
 }
+
+test "wherever the underpants are hung, they hide nobody's sweetheart" {
+  spot = each(0..=16)
+  more_loops = "loop Uncle Bruno\n".repeat(each(0, 2))
+  plan = plans.parse("loop Uncle Bruno\nwashing underpants {spot}\n{more_loops}Uncle flirt Nonna")
+  frame = paint(Summer(1, plan), 0.0, "", "")
+  for who in Resident.all {
+    expect viewer.sweetheart_of(frame, who) == plan.role(who).sweetheart
+  }
+}

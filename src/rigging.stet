@@ -19,6 +19,11 @@ pub data Washing { garment: Garment, on: Loop, sunny_spot: Int }
 // At the start, the washing is in the sun on the upper strand, where a peg's index is its spot.
 pub fn Washing.peg(self) -> Int { @sunny_spot }
 
+// The widest garment overhangs a balcony from up to two spots away.
+pub fn Washing.is_at_balcony(self) -> Bool {
+  min(@sunny_spot % span, span - @sunny_spot % span) <= 2
+}
+
 pub type Rigging { pub readonly routes: List<List<Resident>>, pub readonly washing: List<Washing> }
   claim @routes.size <= 6
   claim every who: Resident { @routes.count(stops => stops.has(who)) <= 3 }

@@ -63,7 +63,7 @@ pub const crowded = """
   loop Ada Bruno Cleo Dario Elio Fede Nonna Gilda Uncle Ines Lupe Milo
   washing sheet 108
   washing socks 175
-  washing dress 0
+  washing dress 1
   loop Uncle Bruno
   washing underpants 6
   loop Ada Milo
