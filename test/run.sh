@@ -43,3 +43,19 @@ for seed in $(seq 2 21); do "$PROGRAM" --seed "$seed" --frames 1 --out alone; do
 test "$(cksum < story)" = "2165629671 2451"
 test "$(cksum < story-decade)" = "513048443 19474"
 test "$(cksum < stories)" = "958447185 51431"
+
+# Nor under the largest plan: every pulley, as much washing as may be, and six pigeons.
+for _ in 1 2 3; do
+  printf '%s\n' 'loop Ada Bruno Cleo Dario Elio Fede' 'washing dress 0' 'washing shirt 1' 'washing dress 80'
+  printf '%s\n' 'loop Nonna Gilda Uncle Ines Lupe Milo' 'washing sheet 80' 'washing socks 9' 'washing underpants 0'
+done > largest
+echo 'pigeons 6' >> largest
+"$PROGRAM" --plan largest --days 3650 --frames 1 --out planned > story-planned
+census planned/frame-0000.ppm > last
+cmp first last
+
+# Given back as a plan, what --show-plan prints tells the same story.
+"$PROGRAM" --plan largest --show-plan > shown
+"$PROGRAM" --plan shown --days 3650 --frames 1 --out alone > story-shown
+cmp story-planned story-shown
+cmp planned/frame-0000.ppm alone/frame-0000.ppm
