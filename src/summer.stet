@@ -97,7 +97,7 @@ pub fn Summer.step(edit self) -> List<Delivery> {
 
   var deliveries = List<Delivery>()
   for bird in 0..@flights.size {
-    invariant courtyard.are_still(old @yard, @yard)
+    invariant courtyard.are_still(old @yard, @yard)  // No pigeon moves a loop.
 
     if @fly(bird) is some(delivery) { deliveries.push(delivery) }
   }
@@ -116,7 +116,7 @@ pub fn Summer.step(edit self) -> List<Delivery> {
 
   spec hauled = @yard
   for writer in Resident.all {
-    invariant courtyard.are_still(hauled, @yard)
+    invariant courtyard.are_still(hauled, @yard)  // Pegging a note moves no loop.
 
     _ = @consider_writing(writer)
   }
