@@ -1,9 +1,12 @@
 # Notes
 
 ## Open questions
-- Should washing hide what a plan hangs it in front of? At a balcony it can cover pulleys or a face,
-  and garments that are close together overlap, even in the last frame. The ticket allows those
-  spots, so they're accepted. Washing never covers a wall.
+The neighbor named by `leftovers` is the *keeper*. The ticket gives them every note that fits, but two
+rules below forbid some, and the ticket doesn't lift them. So the rules are kept, and those notes are
+handed out as if there were no keeper.
+- Should the keeper get back the notes that they sent themselves? Rule 6 says no, so they don't.
+- With `pigeons 0`, should the keeper get notes from loops that no chain joins to them? Rule 9 says
+  no, so they don't, and a keeper on no loop gets nothing. With any pigeons, they do get them.
 
 ## Rules that must always hold
 These hold with no plan, and for every plan that's accepted.
@@ -19,6 +22,8 @@ These hold with no plan, and for every plan that's accepted.
 9. With no pigeons, a tile only ever reaches walls that a chain of loops joins to its first wall.
 10. With no plan, or the usual one, every seed prints what it did before there were plans, and its
     frames differ from those only in the ropes' colors.
+11. Until the last evening, a summer goes exactly as it would without `leftovers`.
+12. A plan without `leftovers` prints and paints exactly what it did before there was that statement.
 
 ## Other rules
 - Each wall has its own color and one pink heart, in its own shade of pink.
@@ -38,11 +43,16 @@ These hold with no plan, and for every plan that's accepted.
 - If no loop joins two people, a note is sent to the balcony nearest its addressee, where it counts
   as going to the wrong one.
 - Someone on no loop sends nothing. They may still be given a pigeon's tile, and then owe a reply.
-- On the last evening, a note that's still out is handed to its addressee, or if their wall is full,
-  to the nearest neighbor with room, other than its sender. For a note on a loop, only those whom a
-  chain of loops joins to its sender are considered, unless none of them can take it.
+- On the last evening, the notes that are still out are taken one at a time: first from the beaks,
+  then loop by loop, in the order of the pegs. Each goes to the keeper, if there is one, whatever
+  their temperament, so long as their wall has room and rules 6 and 9 allow it. It counts like any
+  other delivery.
+- Any other last note is handed to its addressee, or if their wall is full, to the nearest neighbor
+  with room, other than its sender. For a note on a loop, only those whom a chain of loops joins to
+  its sender are considered, unless none of them can take it.
 - Every garment starts at its sunny spot, and is hauled back there, on either strand, for the last
   frame.
+- Washing may cover a pulley, a face or another garment, even in the last frame, but never a wall.
 - The opening caption is "Ada loves Bruno, Lupe loves Milo, and Nonna has sheets to dry." if those two
   start with those sweethearts and a sheet is out. Otherwise it's "Summer begins."
 - A plan's words are case-sensitive, and any Unicode white space separates them. Its numbers are
