@@ -281,6 +281,32 @@ test "it shows the whole plan in force, and makes no frames" with scenarios {
   })
 }
 
+test "it shows who keeps the leftovers last" with scenarios {
+  plan = "# Milo takes in the washing\nleftovers  Milo\nloop Lupe Milo Uncle\nwashing socks 10\npigeons 1\n"
+  shown = """
+    loop Lupe Milo Uncle
+    washing socks 10
+    Ada faithful Bruno
+    Bruno faithful Ada
+    Cleo dreamer
+    Dario flirt
+    Elio sleuth
+    Fede dreamer
+    Gilda dreamer
+    Uncle dreamer
+    Ines sleuth
+    Lupe faithful Milo
+    Milo faithful Lupe
+    pigeons 1
+    leftovers Milo
+
+    """
+
+  with_tool(() => {
+    expect run_plan(plan, "--show-plan") == CommandResult { stdout: shown }
+  })
+}
+
 test "the usual plan tells the usual story" with scenarios {
   story = """
     Day 3: Nonna has had 1 pink tile. She only wanted to dry her sheets.
@@ -356,6 +382,12 @@ test "a mistake in a plan is reported by its line, and nothing is made or remove
       "line 4: Dario's balcony already has three loops",
     ),
     ("Cleo faithful Nonna\nNonna flirt\n", "line 2: Nonna can't be recast"),
+    (
+      "leftovers Uncle\n\npigeons 3\nleftovers Uncle\n",
+      "line 4: Uncle already keeps the leftovers",
+    ),
+    ("Cleo flirt\nleftovers Ada Bruno\n", "line 2: leftovers takes one name"),
+    ("leftovers nobody\n", `line 1: expected a neighbor's name, but found "nobody"`),
   )
 
   with_tool(() => {

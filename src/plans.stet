@@ -11,6 +11,8 @@ pub type Plan {
   pub readonly rig: Rigging,
   pub readonly roles: List<Role>,
   pub readonly pigeons: FlockSize,
+  // Who keeps the notes that are left on the last evening.
+  pub readonly keeper: Resident? = none,
 }
   claim @roles.size == Resident.all.size
   claim every who: Resident { @roles[Int(who)].who == who }
@@ -37,7 +39,9 @@ pub fn Plan.statements(self) -> List<Text> {
     statements.push("{role.who.title} {role.temperament.name}{sweetheart}")
   }
 
-  statements + ["pigeons {@pigeons}"]
+  statements.push("pigeons {@pigeons}")
+  if @keeper is some(keeper) { statements.push("leftovers {keeper.title}") }
+  statements
 }
 
 // Lines are counted from 1, including those that are skipped.
@@ -56,7 +60,12 @@ pub fn parse(text: Str) -> Plan {
 }
 
 // What a plan has said so far.
-type Draft { rig: Rigging = rigging.bare, roles: List<Role> = [], pigeons: FlockSize? = none }
+type Draft {
+  rig: Rigging = rigging.bare,
+  roles: List<Role> = [],
+  pigeons: FlockSize? = none,
+  keeper: Resident? = none,
+}
 
 fn Draft.add(edit self, words: [Str]) {
   match words {
@@ -65,6 +74,8 @@ fn Draft.add(edit self, words: [Str]) {
     ["washing", ..] => fail Mistake { reason: "washing takes a garment and a spot" }
     ["pigeons", count] => @set_pigeons(parse_number(count))
     ["pigeons", ..] => fail Mistake { reason: "pigeons takes one number" }
+    ["leftovers", name] => @set_keeper(parse_name(name))
+    ["leftovers", ..] => fail Mistake { reason: "leftovers takes one name" }
     else => @cast(parse_role(words))
   }
 }
@@ -75,6 +86,14 @@ fn Draft.set_pigeons(edit self, count: Int) {
   }
 
   @pigeons = FlockSize.of(count) else fail Mistake { reason: "there may be six pigeons at most" }
+}
+
+fn Draft.set_keeper(edit self, who: Resident) {
+  if @keeper is some(keeper) {
+    fail Mistake { reason: "{keeper.title} already keeps the leftovers" }
+  }
+
+  @keeper = who
 }
 
 fn Draft.cast(edit self, role: Role) {
@@ -92,12 +111,13 @@ fn Draft.finish(self) -> Plan {
     rig: if @rig.routes.is_empty() { usual.rig } else { @rig },
     roles: usual.roles.map(role => @roles.first_where(recast => recast.who == role.who) else role),
     pigeons: @pigeons else usual.pigeons,
+    keeper: @keeper,
   }
 }
 
 fn parse_role(words: [Str]) -> Role {
   who = Resident.from_title(words[0])
-    else fail unexpected(words[0], "loop, washing, pigeons or a neighbor's name")
+    else fail unexpected(words[0], "loop, washing, pigeons, leftovers or a neighbor's name")
   if words.size is not 2 | 3 {
     fail Mistake { reason: "{who.title} takes a temperament, and at most one sweetheart" }
   }

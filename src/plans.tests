@@ -83,7 +83,10 @@ test "a mistake in the cast or the pigeons is explained" {
     ("Cleo flirt Ada Milo", "Cleo takes a temperament, and at most one sweetheart"),
     ("Cleo Milo", `expected faithful, dreamer, sleuth or flirt, but found "Milo"`),
     ("Cleo flirt Romeo", `expected a neighbor's name, but found "Romeo"`),
-    ("cleo flirt", `expected loop, washing, pigeons or a neighbor's name, but found "cleo"`),
+    (
+      "cleo flirt",
+      `expected loop, washing, pigeons, leftovers or a neighbor's name, but found "cleo"`,
+    ),
     ("pigeons 7", "there may be six pigeons at most"),
     ("pigeons +1", `expected a number in plain digits, but found "+1"`),
     ("pigeons", "pigeons takes one number"),
@@ -93,6 +96,23 @@ test "a mistake in the cast or the pigeons is explained" {
   }
 
   expect complaint("pigeons 0\npigeons 0") == "2: the pigeons have already been counted"
+}
+
+test "any of the twelve may keep the leftovers, wherever the plan says so, and it's shown last" {
+  who = each(Resident.all)
+  var statements: List<Text> = ["loop Cleo Milo", "washing socks 3", "Ada dreamer", "pigeons 1"]
+  without = parse(statements.join("\n"))
+  statements.insert(each(0..=4), "leftovers {who.title}")
+  plan = parse(statements.join("\n"))
+  expect without.keeper is none and plan == Plan { ..without, keeper: who }
+  expect plan.statements() == without.statements() + ["leftovers {who.title}"]
+}
+
+test "leftovers takes one name, once" {
+  expect complaint("leftovers") == "1: leftovers takes one name"
+  expect complaint("leftovers Ada Bruno") == "1: leftovers takes one name"
+  expect complaint("leftovers ada") == `1: expected a neighbor's name, but found "ada"`
+  expect complaint("leftovers Ada\nleftovers Milo") == "2: Ada already keeps the leftovers"
 }
 
 test "any text is either accepted, or refused at its first bad line" (statements: List<Text>) {
