@@ -1,4 +1,5 @@
 // Runs a summer, and stops it at even intervals to take frames.
+import ./cast { Resident }
 import ./plans { Plan }
 import ./summer { Delivery, Summer, ticks_per_day }
 import ./wall { Tile }
@@ -26,12 +27,17 @@ pub fn Schedule.tick_of(self, frame: Int) -> Int {
   first + ((@last_tick() - first).mul_div(frame, Int(@frames) - 1, :floor) else never)
 }
 
-pub type Film { pub readonly schedule: Schedule, pub readonly season: Summer }
+pub type Film {
+  pub readonly schedule: Schedule,
+  pub readonly season: Summer,
+  pub readonly keeper: Resident?,
+}
 
 pub fn Film.new(seed: Int, schedule: Schedule, plan: Plan = Plan.usual()) -> Film {
   claim identical(result.season, Summer(seed, plan)) and result.schedule == schedule
+  claim result.keeper == plan.keeper
 
-  Film { schedule, season: Summer(seed, plan) }
+  Film { schedule, season: Summer(seed, plan), keeper: plan.keeper }
 }
 
 // Runs the summer up to a frame, and passes on each delivery with the day that it's made on.
@@ -49,7 +55,8 @@ pub fn Film.wind_to(edit self, frame: Int, observe: fn(Int, Delivery)) {
   claim if frame < @schedule.frames - 1 {
     identical(@season, after_ticks(old @season, @schedule.tick_of(frame) - (old @season).tick))
   } else {
-    identical(@season, ended(after_ticks(old @season, @schedule.last_tick() - (old @season).tick)))
+    evening = after_ticks(old @season, @schedule.last_tick() - (old @season).tick)
+    identical(@season, ended(evening, old @keeper))
   }
 
   until = @schedule.tick_of(frame)
@@ -61,7 +68,7 @@ pub fn Film.wind_to(edit self, frame: Int, observe: fn(Int, Delivery)) {
   }
 
   if until == @schedule.last_tick() {
-    for delivery in @season.end() { observe(@schedule.days, delivery) }
+    for delivery in @season.end(@keeper) { observe(@schedule.days, delivery) }
   }
 }
 
@@ -71,8 +78,8 @@ fn stepped(take season: Summer) -> Summer {
   season
 }
 
-fn ended(take season: Summer) -> Summer {
-  _ = season.end()
+fn ended(take season: Summer, keeper: Resident?) -> Summer {
+  _ = season.end(keeper)
   season
 }
 

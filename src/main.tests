@@ -424,3 +424,141 @@ test "a plan's first frame is of that plan, under its own caption" with scenario
     expect is_same
   })
 }
+
+test "Ada keeps the leftovers of the usual summer" with scenarios {
+  story = """
+    Day 3: Nonna has had 1 pink tile. She only wanted to dry her sheets.
+    Day 9: Elio falls for Dario. It began when Elio got a tile that Dario meant for Fede.
+    Day 9: Gilda falls for Nonna. It began when a pigeon gave Nonna a tile that Ada meant for Bruno.
+    Day 10: Uncle falls for Nonna. It began when Uncle got a tile that Gilda meant for Cleo.
+    Day 14: Fede falls for Nonna. It began when Nonna got a tile that Fede meant for Dario.
+    Day 15: Cleo falls for Ada. It began when Cleo got a tile that Bruno meant for Ada.
+    Day 18: Nonna has had 25 pink tiles. She only wanted to dry her sheets.
+    Day 19: Ines falls for Uncle. It began when Ines got a tile that Nonna meant for Uncle.
+    Day 27: Dario falls for Cleo. It began when Dario got a tile that Cleo meant for Ada.
+    Day 27: Cleo falls for Dario. It began when Dario got a tile that Cleo meant for Ada.
+    Day 29: Nonna has had 50 pink tiles. She only wanted to dry her sheets.
+    Day 38: Nonna has had 75 pink tiles. She only wanted to dry her sheets.
+    Day 47: Nonna has had 100 pink tiles. She only wanted to dry her sheets.
+    Day 55: Nonna has had 125 pink tiles. She only wanted to dry her sheets.
+
+    Wall of  Loves    Ada Bruno  Cleo Dario  Elio  Fede Nonna Gilda Uncle  Ines  Lupe  Milo  Pink
+    Ada      Bruno    112   154     6     7     1     3     .     6     8     5     .     .    23
+    Bruno    Ada      167   109    13     2     .     1     .     2     1     1     .     .     9
+    Cleo     Dario      9    22   136   123     4     2     .     .     4     1     .     .    15
+    Dario    Cleo       4     5   119     .    36    30    13     3    48     4     1     5    36
+    Elio     Dario      .     .     4    48   172    55     4     4     3     4     .     .    18
+    Fede     Nonna      1     1     2    33    69   173    11     5     1     6     .     .    10
+    Nonna    -          .     .     .     .     .     .   185     .     1     .     .     .   161
+    Gilda    Nonna      .     .     6     8     7    15    46   157    58    48     .     .     .
+    Uncle    Nonna      .     .     2    60     .     8    15    75    99    62     5    14     6
+    Ines     Uncle      .     .     4     4     4     5    18    36    66   162     2     .    16
+    Lupe     Milo       .     1     .     5     .     .     .     .     1     .    89   194    17
+    Milo     Lupe       .     1     1     3     .     1     1     5     3     .   196    80    13
+
+    2,951 delivered, 996 to the wrong balcony, 928 put down to the wrong sender, 212 by pigeon.
+
+    """
+
+  with_tool(() => {
+    expect run_plan("leftovers Ada\n", "--seed 1 --days 60 --frames 1")
+      == CommandResult { stdout: story }
+  })
+}
+
+test "Uncle keeps the leftovers of three days" with scenarios {
+  story = """
+    Day 3: Nonna has had 1 pink tile. She only wanted to dry her sheets.
+
+    Wall of  Loves    Ada Bruno  Cleo Dario  Elio  Fede Nonna Gilda Uncle  Ines  Lupe  Milo  Pink
+    Ada      Bruno    288     7     .     .     .     .     .     .     .     .     .     .    24
+    Bruno    Ada        5   284     .     .     .     .     .     .     .     .     .     .    28
+    Cleo     -          .     2   292     .     .     .     .     .     .     .     .     .    27
+    Dario    -          .     .     .   287     1     2     .     .     .     .     .     .    27
+    Elio     -          .     .     .     1   291     2     .     .     .     .     .     .    27
+    Fede     -          .     .     .     4     .   289     .     .     .     .     .     .    27
+    Nonna    -          .     .     .     .     .     .   292     .     .     .     .     .    28
+    Gilda    -          .     .     .     .     .     .     1   292     .     .     .     .    27
+    Uncle    -          .     .     1     1     1     .     .     1   293     .     .     .    28
+    Ines     -          .     .     .     .     .     .     .     .     .   293     .     .    27
+    Lupe     Milo       .     .     .     .     .     .     .     .     .     .   285    11    26
+    Milo     Lupe       .     .     .     .     .     .     .     .     .     .     8   282    28
+
+    62 delivered, 12 to the wrong balcony, 5 put down to the wrong sender, 3 by pigeon.
+
+    """
+
+  with_tool(() => {
+    expect run_plan("leftovers Uncle\n", "--seed 1 --days 3 --frames 1")
+      == CommandResult { stdout: story }
+  })
+}
+
+test "Nonna keeps the leftovers, until her wall is full" with scenarios {
+  story = """
+    Day 1: Nonna has had 1 pink tile. She only wanted to dry her sheets.
+    Day 8: Gilda falls for Nonna. It began when a pigeon gave Nonna a tile that Milo meant for Lupe.
+    Day 15: Cleo falls for Dario. It began when Dario got a tile that Cleo meant for Bruno.
+    Day 16: Ines falls for Uncle. It began when Uncle got a tile that Ines meant for Gilda.
+    Day 17: Uncle falls for Nonna. It began when Uncle mistook a tile from Gilda for Nonna's.
+    Day 19: Fede falls for Dario. It began when Dario wrote to Fede.
+    Day 19: Elio falls for Fede. It began when Elio got a tile that Fede meant for Dario.
+    Day 20: Dario falls for Cleo. It began when Dario got a tile that Cleo meant for Bruno.
+    Day 22: Nonna has had 25 pink tiles. She only wanted to dry her sheets.
+    Day 30: Nonna has had 50 pink tiles. She only wanted to dry her sheets.
+    Day 38: Nonna has had 75 pink tiles. She only wanted to dry her sheets.
+    Day 50: Nonna has had 100 pink tiles. She only wanted to dry her sheets.
+    Day 53: Dario falls for Elio. It began when Elio got a tile that Dario meant for Fede.
+    Day 56: Dario falls for Cleo. It began when Dario got a tile that Cleo meant for Bruno.
+    Day 58: Nonna has had 125 pink tiles. She only wanted to dry her sheets.
+
+    Wall of  Loves    Ada Bruno  Cleo Dario  Elio  Fede Nonna Gilda Uncle  Ines  Lupe  Milo  Pink
+    Ada      Bruno    102   171     9     4     1     .     1     1     2     1     .     .    15
+    Bruno    Ada      180    87    11     4     3     3     .     4     1     .     .     1    13
+    Cleo     Dario      7    28   141   131     1     4     .     .     3     1     1     1     3
+    Dario    Cleo       4     4   115     .    41    35     5     5    40     4     1     3    49
+    Elio     Fede       .     1     3    61   154    55    11     7     6     1     .     .    14
+    Fede     Dario      .     .     2    30    75   168    10     8     3     3     .     .    11
+    Nonna    -          .     .     3     .     1     .   182     .     .     .     .     1   161
+    Gilda    Nonna      .     1     1     8     5    14    59   165    47    47     1     .     .
+    Uncle    Nonna      .     .     3    45     4     4    12    66   128    63     3     6    14
+    Ines     Uncle      .     .     2     5     6     6    12    37    59   172     .     .    10
+    Lupe     Milo       .     1     2     3     2     1     .     .     1     1   102   178    20
+    Milo     Lupe       .     .     1     2     .     3     1     .     3     .   185   103    14
+
+    2,898 delivered, 974 to the wrong balcony, 926 put down to the wrong sender, 221 by pigeon.
+
+    """
+
+  with_tool(() => {
+    expect run_plan("leftovers Nonna\n", "--seed 45 --days 60 --frames 1")
+      == CommandResult { stdout: story }
+  })
+}
+
+test "Uncle keeps the few leftovers of a quiet summer" with scenarios {
+  story = """
+
+    Wall of  Loves    Ada Bruno  Cleo Dario  Elio  Fede Nonna Gilda Uncle  Ines  Lupe  Milo  Pink
+    Ada      Bruno    286     7     .     .     .     .     .     .     .     .     .     .    28
+    Bruno    Ada        7   286     .     .     .     .     .     .     .     .     .     .    26
+    Cleo     -          .     .   293     .     .     .     .     .     .     .     .     .    27
+    Dario    -          .     .     .   293     .     .     .     .     .     .     .     .    27
+    Elio     -          .     .     .     .   293     .     .     .     .     .     .     .    27
+    Fede     -          .     .     .     .     .   293     .     .     .     .     .     .    27
+    Nonna    -          .     .     .     .     .     .   293     .     .     .     .     .    27
+    Gilda    -          .     .     .     .     .     .     .   293     .     .     .     .    27
+    Uncle    -          .     .     .     .     .     .     .     .   292     1     .     .    27
+    Ines     -          .     .     .     .     .     .     .     .     1   292     .     1    27
+    Lupe     Milo       .     .     .     .     .     .     .     .     .     .   286     8    23
+    Milo     Lupe       .     .     .     .     .     .     .     .     .     .     7   284    31
+
+    37 delivered, 2 to the wrong balcony, 0 put down to the wrong sender, 1 by pigeon.
+
+    """
+
+  with_tool(() => {
+    expect run_plan("leftovers Uncle\n", "--seed 11 --days 3 --frames 1")
+      == CommandResult { stdout: story }
+  })
+}

@@ -137,8 +137,9 @@ spec fn moves_as_one(was: Line, now: Line) -> Bool {
 }
 
 // On the last evening the lines are cleared by hand, so that every tile is in a wall, and the
-// washing is hauled back into the sun. Returns those last deliveries.
-pub fn Summer.end(edit self) -> List<Delivery> {
+// washing is hauled back into the sun. Returns those last deliveries. A summer isn't told of the
+// keeper until now, so they can't change how it goes.
+pub fn Summer.end(edit self, keeper: Resident? = none) -> List<Delivery> {
   claim every tile: Tile {
     @yard.walls.sum(wall => wall.copies(tile)) == (old @yard).copies(tile)
   }
@@ -146,7 +147,12 @@ pub fn Summer.end(edit self) -> List<Delivery> {
   var deliveries = List<Delivery>()
   while @yard.any_carrier() is some(carrier) {
     note = @yard.note_on(carrier) else panic("that carrier has a note")
-    receiver = @last_receiver(note, carrier)
+    receiver = if keeper is some(who) and @can_keep(who, note) {
+      who
+    } else {
+      @last_receiver(note, carrier)
+    }
+
     deliveries.push(@deliver(receiver, carrier, none))
   }
 
@@ -169,6 +175,13 @@ fn Summer.haul_into_sun(edit self, rope: Loop) {
   while washing.any(item => @yard.line(rope).place(item.peg()).spot != item.sunny_spot) {
     @yard.haul(rope, :out)
   }
+}
+
+// Not even the keeper is given their own note. And with no pigeons, a tile never leaves its chain
+// of loops.
+fn Summer.can_keep(self, keeper: Resident, note: Note) -> Bool {
+  @yard.can_receive(keeper, note)
+    and (not @yard.beaks.is_empty() or @yard.rig.joined_to(note.from).has(keeper))
 }
 
 // A note on a loop stays among those who are joined to its sender, if any of them can take it.

@@ -417,3 +417,55 @@ test "with no pigeons, no tile reaches a sweetheart on another chain of loops" {
 
   expect_rules_hold(plan, each(1..=3), each(1, 60, 200))
 }
+
+test "whatever their temperament, the keeper takes to heart the notes that were meant for others" {
+  keeper = each(Resident.bruno, :cleo, :dario, :ines, :nonna)
+  var summer = Summer(1)
+  summer.post(:ada, :elio)
+  summer.post(:lupe, :milo)
+  summer.yard.snatch(0, 3, 0)
+  deliveries = summer.end(keeper)
+  expect deliveries.map(got => (got.note.from, got.note.to, got.receiver, got.by_pigeon))
+    == [(:lupe, :milo, keeper, true), (:ada, :elio, keeper, false)]
+  expect summer.heart(keeper).owed == deliveries.map(got => got.supposed)
+  for slot, got in deliveries {
+    expect summer.yard.wall(keeper).slots[slot] == got.note.tile
+    expect summer.heart(keeper).fondness_for(got.supposed)
+      > Summer(1).heart(keeper).fondness_for(got.supposed)
+  }
+}
+
+test "once the keeper's wall is full, the rest are handed out as usual" {
+  var summer = Summer(1)
+  room = each(0..=3)
+  summer.hand_over(:elio, :gilda, 28 - room)
+  summer.post(:ada, :bruno)
+  summer.post(:uncle, :gilda)
+  summer.post(:lupe, :milo)
+  usual: List<Resident> = [:bruno, :nonna, :milo]
+  expect summer.end(:gilda).map(got => got.receiver)
+    == List.filled(room, Resident.gilda) + usual[room..]
+}
+
+test "the keeper isn't given their own note, from a loop or a beak, but keeps those after it" {
+  var summer = Summer(1)
+  summer.post(:ada, :bruno)
+  summer.post(:lupe, :milo)
+  if each(false, true) { summer.yard.snatch(0, attic, 0) }
+  expect summer.end(:ada).map(got => got.receiver) == [:bruno, :ada]
+}
+
+test "with no pigeons, the keeper gets only the notes from their own chain of loops" {
+  (keeper, pigeons, receivers) = each(
+    (Resident.cleo, 0, [Resident.cleo, :milo]),
+    (:cleo, 1, [:cleo, :cleo]),
+    (:nonna, 0, [:bruno, :milo]),
+    (:nonna, 1, [:nonna, :nonna]),
+  )
+
+  plan = plans.parse("loop Ada Bruno\nloop Lupe Milo\nloop Bruno Cleo\npigeons {pigeons}")
+  var summer = Summer(1, plan)
+  summer.post(:ada, :bruno)
+  summer.post(:lupe, :milo)
+  expect summer.end(keeper).map(got => got.receiver) == receivers
+}
