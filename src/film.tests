@@ -1,4 +1,5 @@
 import ./diary { diary_until }
+import ./samples
 
 type Few = u32 where 1 <= it <= 700
 
@@ -56,4 +57,19 @@ test "a stray is any frame that wouldn't be replaced" {
   names = ["frame-0002.ppm", "frame-0003.ppm", "frame-00001.ppm", "frame-0009.png", "frame-x.ppm"]
   expect names.filter(name => schedule.is_stray_frame(name))
     == ["frame-0003.ppm", "frame-00001.ppm"]
+}
+
+test "a keeper changes nothing until the last evening" (seed: Int, keeper: Resident, days: Days) {
+  plan = samples.random_plan(seed)
+  kept = plans.parse("leftovers {keeper.title}\n{plan.statements().join("\n")}")
+  schedule = Schedule { days, from_day: days, frames: 301 }  // One for each tick of the last day.
+  var plain = Film(seed, schedule, plan), nosy = Film(seed, schedule, kept)
+  var plain_told = List<(Int, Delivery)>(), nosy_told = List<(Int, Delivery)>()
+  for frame in 0..300 {
+    plain.wind_to(frame, (day, delivery) => plain_told.push((day, delivery)))
+    nosy.wind_to(frame, (day, delivery) => nosy_told.push((day, delivery)))
+    expect nosy.season.yard == plain.season.yard and nosy.season.hearts == plain.season.hearts
+  }
+
+  expect nosy_told == plain_told
 }

@@ -358,7 +358,7 @@ test "a pigeon's last note goes to its addressee, though no loops join them" {
 type Days = Int where 0 <= it <= 40
 
 fn expect_rules_hold(plan: Plan, seed: Int, days: Int) {
-  var summer = Summer(seed, plan), holders = Map<Tile, Resident>(), deliveries = List<Delivery>()
+  var summer = Summer(seed, plan), deliveries = List<Delivery>()
   expect is_all_sunny(summer)
   for _ in 0..days * ticks_per_day {
     for got in summer.step() {
@@ -371,7 +371,42 @@ fn expect_rules_hold(plan: Plan, seed: Int, days: Int) {
   // Two walls start with 56 gaps. So with no pigeons, someone joined to a sender always has room.
   expect Resident.all.all(who => summer.yard.wall(who).gaps() + summer.heart(who).owed.size <= 44)
 
-  for got in deliveries + summer.end() {
+  expect_good_ending(plan, summer, deliveries, none)
+  for keeper in Resident.all { expect_good_ending(plan, summer, deliveries, keeper) }
+}
+
+// A slow model of who gets each last note. It only counts each wall's gaps.
+fn last_handout(plan: Plan, yard: Courtyard, keeper: Resident?) -> List<(Note, Resident, Bool)> {
+  var out = yard.beaks.filter_map(held => held.map(note => (note, true)))
+  for line in yard.lines {
+    for load in line.pegs {
+      if load is :note(note) { out.push((note, false)) }
+    }
+  }
+
+  groups = samples.groups(plan.rig)
+  var gaps = yard.walls.map(wall => wall.gaps()), handout = List<(Note, Resident, Bool)>()
+  for (note, by_pigeon) in out {
+    able = Resident.all
+      .filter(who => who != note.from and gaps[Int(who)] > 0)
+      .sorted_by(who => who.distance_to(note.to))
+    joined = able.filter(who => groups[Int(who)] == groups[Int(note.from)])
+    kept = (if plan.pigeons == 0 { joined } else { able }).first_where(who => who == keeper)
+    receiver = kept else if by_pigeon or joined.is_empty() { able[0] } else { joined[0] }
+    gaps[Int(receiver)] -= 1
+    handout.push((note, receiver, by_pigeon))
+  }
+
+  handout
+}
+
+fn expect_good_ending(plan: Plan, take summer: Summer, earlier: [Delivery], keeper: Resident?) {
+  expected = last_handout(plan, summer.yard, keeper)
+  last = summer.end(keeper)
+  expect last.map(got => (got.note, got.receiver, got.by_pigeon)) == expected
+
+  var holders = Map<Tile, Resident>()
+  for got in earlier + last {
     expect (holders.get(got.note.tile) else got.note.tile.home) == got.note.from
     expect got.receiver != got.note.from and (plan.pigeons > 0 or not got.by_pigeon)
     expect plan.rig.routes.any(stops => stops.has(got.note.from))
