@@ -562,3 +562,26 @@ test "Uncle keeps the few leftovers of a quiet summer" with scenarios {
       == CommandResult { stdout: story }
   })
 }
+
+test "the gossip, the account and the last frame show a keeper who falls in love" with scenarios {
+  with_tool(() => {
+    without = run_command("--seed 4 --days 20 --frames 3 --out without").stdout
+      .lines()
+      .map(line => "{line}")
+    kept = run_plan("leftovers Ines", "--seed 4 --days 20 --frames 3").stdout
+      .lines()
+      .map(line => "{line}")
+    expect kept[..kept.size - 16]
+      == without[..without.size - 16] + [
+        "Day 20: Ines falls for Uncle. It began when a pigeon gave Ines a tile that Milo meant for Lupe.",
+      ]
+
+    last = saved_frame(2)
+    expect kept.last_items(14)[..12].map(row => row.words().list().join(" "))
+      == Resident.all.map(owner => row_seen(last, owner))
+    expect viewer.sweetheart_of(last, :ines) == :uncle
+
+    is_same_until_then = frames_in("frames")[..2] == frames_in("without")[..2]
+    expect is_same_until_then
+  })
+}

@@ -59,3 +59,10 @@ cmp first last
 "$PROGRAM" --plan shown --days 3650 --frames 1 --out alone > story-shown
 cmp story-planned story-shown
 cmp planned/frame-0000.ppm alone/frame-0000.ppm
+
+# Nor does a tile go missing when someone keeps that plan's leftovers.
+echo 'leftovers Ada' >> largest
+"$PROGRAM" --plan largest --days 3650 --frames 1 --out kept > story-kept
+census kept/frame-0000.ppm > last
+cmp first last
+test "$(cksum < story-kept)" != "$(cksum < story-planned)"
