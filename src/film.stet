@@ -43,6 +43,7 @@ pub fn Film.new(seed: Int, schedule: Schedule, plan: Plan = Plan.usual()) -> Fil
 // Runs the summer up to a frame, and passes on each delivery with the day that it's made on.
 pub fn Film.wind_to(edit self, frame: Int, observe: fn(Int, Delivery)) {
   claim every tile: Tile { @season.yard.copies(tile) == (old @season).yard.copies(tile) }
+  claim @keeper == old @keeper
 
   // By the last frame, every tile is in a wall.
   claim if frame == @schedule.frames - 1 {
@@ -96,6 +97,15 @@ pub proof fn stops_are_unseen(season: Summer, first: Int, second: Int) {
   )
 
   if second > 0 { stops_are_unseen(season, first, second - 1) }
+}
+
+// A keeper makes no difference to the summer that a film starts with. So, by the claims of
+// `wind_to`, they make none until it's ended.
+pub proof fn keeper_is_unseen(seed: Int, schedule: Schedule, plain: Plan, nosy: Plan) {
+  require plain.rig == nosy.rig, plain.roles == nosy.roles, plain.pigeons == nosy.pigeons
+  claim if Film(seed, schedule, plain) returns one {
+    if Film(seed, schedule, nosy) returns other { identical(one.season, other.season) }
+  }
 }
 
 pub fn Film.day(self) -> Int { min(@season.tick / ticks_per_day + 1, Int(@schedule.days)) }

@@ -144,8 +144,16 @@ pub fn Summer.end(edit self, keeper: Resident? = none) -> List<Delivery> {
     @yard.walls.sum(wall => wall.copies(tile)) == (old @yard).copies(tile)
   }
 
+  claim every got in result {
+    respects_keeper(@yard, got, keeper) and respects_chains(@yard, got)
+  }
+
   var deliveries = List<Delivery>()
   while @yard.any_carrier() is some(carrier) {
+    invariant every got in deliveries {
+      respects_keeper(@yard, got, keeper) and respects_chains(@yard, got)
+    }
+
     note = @yard.note_on(carrier) else panic("that carrier has a note")
     receiver = if keeper is some(who) and @can_keep(who, note) {
       who
@@ -161,6 +169,22 @@ pub fn Summer.end(edit self, keeper: Resident? = none) -> List<Delivery> {
   @queues = @yard.lines.map(_ => Queue {})
   @flights = List.filled_by(@flights.size, bird => Flight.roosting(bird))
   deliveries
+}
+
+// If the keeper ends with room to spare, they were given every last note that they may have.
+spec fn respects_keeper(yard: Courtyard, got: Delivery, keeper: Resident?) -> Bool {
+  if keeper is some(who) and yard.wall(who).has_room() and got.note.from != who {
+    got.receiver == who or yard.beaks.size == 0 and not yard.rig.joined_to(got.note.from).has(who)
+  }
+}
+
+// With no pigeons, a last note leaves its sender's chain of loops only if all the other walls on it
+// end up full, whoever the keeper is.
+spec fn respects_chains(yard: Courtyard, got: Delivery) -> Bool {
+  joined = yard.rig.joined_to(got.note.from)
+  if yard.beaks.size == 0 and not joined.has(got.receiver) {
+    every who in joined { who == got.note.from or not yard.wall(who).has_room() }
+  }
 }
 
 // The first garment is hauled the short way. If that leaves it on the lower strand, any others are
