@@ -585,3 +585,16 @@ test "the gossip, the account and the last frame show a keeper who falls in love
     expect is_same_until_then
   })
 }
+
+test "with no pigeons, notes are still being delivered late in the summer" with scenarios {
+  set_time_limit(120s)
+  (rope, seed) = each(("loop Ada Bruno Cleo", 3), ("loop Ada Gilda", 33))
+  with_tool(() => {
+    totals = [30, 60, 150, 400].map(days => {
+      story = run_plan("{rope}\npigeons 0\n", "--seed {seed} --days {days} --frames 1").stdout
+      story.lines().last()?.cut(' ').0.replace(",", "").to_int() else panic("there's no total")
+    })
+
+    expect totals[0] < totals[1] < totals[2] < totals[3]
+  })
+}
