@@ -23,6 +23,11 @@ pub fn random_plan(seed: Int) -> Plan {
   plan
 }
 
+pub fn without_pigeons(plan: Plan) -> Plan {
+  statements = plan.statements().filter(text => not text.starts_with("pigeons"))
+  plans.parse("{statements.join("\n")}\npigeons 0")
+}
+
 fn random_statement(edit rng: Rng) -> Text {
   match rng.below(12) {
     0 | 1 => random_loop(edit rng)
@@ -75,4 +80,23 @@ pub const crowded = """
   Ada dreamer
   Dario flirt Ines
   pigeons 6
+  """
+
+// Everyone writes toward Ada and Bruno, until those two walls and the short loops are all full.
+pub const funnel = """
+  loop Ada Bruno
+  loop Bruno Cleo
+  washing dress 16
+  washing dress 15
+  loop Cleo Dario Elio Fede Uncle Gilda Lupe Ines Nonna Milo
+  Cleo faithful Bruno
+  Dario faithful Cleo
+  Elio faithful Dario
+  Fede faithful Cleo
+  Uncle faithful Cleo
+  Gilda faithful Cleo
+  Lupe faithful Cleo
+  Ines faithful Cleo
+  Milo faithful Cleo
+  pigeons 0
   """

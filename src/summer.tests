@@ -433,9 +433,7 @@ test "any planned summer follows the rules" (plan_seed: Int, seed: Int, days: Da
 
 test "with no pigeons, no tile leaves its chain of loops" (plan_seed: Int, seed: Int, days: Days) {
   set_time_limit(120s)
-  statements =
-    samples.random_plan(plan_seed).statements().filter(text => not text.starts_with("pigeons"))
-  expect_rules_hold(plans.parse("{statements.join("\n")}\npigeons 0"), seed, days)
+  expect_rules_hold(samples.without_pigeons(samples.random_plan(plan_seed)), seed, days)
 }
 
 test "with no pigeons, no tile reaches a sweetheart on another chain of loops" {
@@ -503,4 +501,40 @@ test "with no pigeons, the keeper gets only the notes from their own chain of lo
   summer.post(:ada, :bruno)
   summer.post(:lupe, :milo)
   expect summer.end(keeper).map(got => got.receiver) == receivers
+}
+
+// They're on a loop, and owe a reply, or have someone to write to and a tile to spare.
+fn has_note_to_send(summer: Summer, who: Resident) -> Bool {
+  heart = summer.heart(who)
+  is_keen = heart.sweetheart is not none or heart.role.temperament is :flirt
+  summer.yard.rig.routes.any(stops => stops.has(who))
+    and (not heart.owed.is_empty() or is_keen and summer.yard.wall(who).gaps() < 44)
+}
+
+// When someone writes is a matter of chance, and on a busy loop it can take weeks. So this allows
+// three months.
+fn expect_nobody_is_stuck(plan: Plan, seed: Int) {
+  var summer = Summer(seed, plan), days_waited = List.filled(12, 0)
+  for _ in 0..240 {
+    before = notes_out(summer)
+    delivered = List.filled_by(ticks_per_day, _ => summer.step()).flat_map(batch => batch)
+    after = delivered.map(got => got.note) + notes_out(summer)
+    for who in Resident.all {
+      has_sent = after.count(note => note.from == who) > before.count(note => note.from == who)
+      edit waited = days_waited[Int(who)]
+      waited = if has_sent or not has_note_to_send(summer, who) { 0 } else { waited + 1 }
+      expect waited < 90
+    }
+  }
+}
+
+test "with no pigeons, whoever has a note to send gets it sent" (plan_seed: Int, seed: Int) {
+  set_time_limit(120s)
+  expect_nobody_is_stuck(samples.without_pigeons(samples.random_plan(plan_seed)), seed)
+}
+
+test "notes get sent on short loops, even when the pegs and the walls are all full" {
+  set_time_limit(120s)
+  plan = each("loop Ada Bruno Cleo\npigeons 0", "loop Ada Gilda\npigeons 0", samples.funnel)
+  expect_nobody_is_stuck(plans.parse(plan), each(1..=10))
 }
