@@ -277,7 +277,15 @@ fn Summer.consider_writing(edit self, writer: Resident) -> Note? {
     else return none
   route = letters.route(@yard.rig, writer, to) else return none
   if @queues[route.on].waiting.count(turn => turn.who == writer) >= most_turns { return none }
-  peg = bare_peg_at(@yard.line(route.on), route.from_spot) else return none
+  peg = bare_peg_at(@yard.line(route.on), route.from_spot) else {
+    // If there are pigeons, they'll steal what's in the way, sooner or later.
+    if @yard.beaks.is_empty() {
+      @queues[route.on].fetch_bare_peg(@yard.line(route.on), writer, route.from_spot)
+    }
+
+    return none
+  }
+
   slot = letters.choose_slot(@hearts[Int(writer)], @yard.walls[Int(writer)], to, edit @rng)
     else return none
 
@@ -292,6 +300,14 @@ fn bare_peg_at(line: Line, spot: Int) -> Int? {
   Strand.all
     .map(strand => line.peg_at(Place { strand, spot }))
     .first_where(peg => line.pegs[peg] is :bare)
+}
+
+// Books a turn to haul the nearest bare peg to the spot, unless they're going to haul anyway.
+fn Queue.fetch_bare_peg(edit self, line: Line, who: Resident, spot: Int) {
+  if @hauling?.who == who or @waiting.any(turn => turn.who == who) { return }
+  bare = List.filled_by(line.pegs.size, peg => peg).filter(peg => line.pegs[peg] is :bare)
+  peg = bare.min_by(peg => (line.place(peg).spot - spot).abs()) else return
+  @waiting.push(Turn { who, peg, spot, not_before: 0 })
 }
 
 // Now and then, someone notices that their washing has been dragged out of the sun.

@@ -503,6 +503,17 @@ test "with no pigeons, the keeper gets only the notes from their own chain of lo
   expect summer.end(keeper).map(got => got.receiver) == receivers
 }
 
+test "someone who finds no bare peg hauls over the nearest, unless there are pigeons" {
+  pigeons = each(0, 1)
+  var summer = Summer(1, plans.parse("loop Ada Bruno\npigeons {pigeons}"))
+  for slot, peg in [32, 33, 0, 1, 2] { summer.yard.send(:ada, 100 + slot, :bruno, 0, peg) }
+  for _ in 0..5000 { expect summer.consider_writing(:ada) is none }
+  expect summer.queues[0].waiting.size == 1 - pigeons
+
+  expect summer.work_for(0, 10).is_empty()
+  expect bare_peg_at(summer.yard.line(0), 0) == if pigeons == 0 { 31 } else { none }
+}
+
 // They're on a loop, and owe a reply, or have someone to write to and a tile to spare.
 fn has_note_to_send(summer: Summer, who: Resident) -> Bool {
   heart = summer.heart(who)
