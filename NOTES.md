@@ -23,7 +23,10 @@ These hold with no plan, and for every plan that's accepted.
 10. With no plan, or the usual one, every seed prints what it did before there were plans, and its
     frames differ from those only in the ropes' colors.
 11. Until the last evening, a summer goes exactly as it would without `leftovers`.
-12. A plan without `leftovers` prints and paints exactly what it did before there was that statement.
+12. A plan without `leftovers` prints and paints exactly what it did before there was that statement,
+    except as rule 13 needs when there are no pigeons.
+13. Someone on a loop who has a note to send gets it sent, if the summer is long enough.
+14. A summer with pigeons makes exactly the deliveries that it did before there was a rule 13.
 
 ## Other rules
 - Each wall has its own color and one pink heart, in its own shade of pink.
@@ -39,6 +42,11 @@ These hold with no plan, and for every plan that's accepted.
   evening counts as delivered by pigeon.
 - Someone whose wall is full leaves a tile on the line. So do the faithful, if it's neither theirs
   nor their partner's, unless their wall has become bare enough to need patching.
+- With no pigeons, someone who finds no bare peg at their balcony hauls over the nearest one, unless
+  they already have a turn on that loop.
+- With no pigeons, if a haul ends with no bare peg on the loop, the note that was hauled is taken off.
+  It goes to whoever on that loop is nearest its addressee and has room, even the faithful, but not to
+  its sender. If there's nobody, it's handed out like a last note, with no keeper.
 - Replies go out oldest first, and before any unprompted note. Those still owed at the end aren't sent.
 - If no loop joins two people, a note is sent to the balcony nearest its addressee, where it counts
   as going to the wrong one.

@@ -343,7 +343,26 @@ fn Summer.work(edit self, rope: Loop) -> List<Delivery> {
 
   queue.hauling = none
   queue.pause = pause_ticks
-  @stop(rope, turn.who)
+  var deliveries = @stop(rope, turn.who)
+  if @make_room(rope, turn) is some(delivery) { deliveries.push(delivery) }
+  deliveries
+}
+
+// With no pigeons, nothing else would clear a loop that has no bare peg. So the note that was just
+// hauled is taken in, even by the faithful. If nobody on the loop can take it, it's handed out as a
+// last note would be. Whoever used the last peg has booked a turn, so a full loop always gets here.
+fn Summer.make_room(edit self, rope: Loop, turn: Turn) -> Delivery? {
+  claim courtyard.are_still(old @yard, @yard)
+  claim if not @yard.beaks.is_empty() { identical(self, old self) and result is none }
+  claim if @yard.beaks.is_empty() and (old @yard).line(rope).pegs.get(turn.peg) is some(:note(_)) {
+    @yard.line(rope).pegs.has(:bare)
+  }
+
+  if not @yard.beaks.is_empty() or @yard.line(rope).pegs.has(:bare) { return none }
+  carrier = Carrier.peg(rope, turn.peg)
+  note = try @yard.note_on(carrier)
+  receiver = @nearest_taker(note, @yard.rig.stops(rope)) else @last_receiver(note, carrier)
+  @deliver(receiver, carrier, turn.who)
 }
 
 // When a loop stops, everyone on it takes in the notes within their reach, other than their own.

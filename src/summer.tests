@@ -357,6 +357,15 @@ test "a pigeon's last note goes to its addressee, though no loops join them" {
 
 type Days = Int where 0 <= it <= 40
 
+// Says whether one of the sender's loops was full in this tick, and so were the other walls on it.
+// Since then, one note has been taken off it, and each of those people may have pried a tile.
+fn was_choked(summer: Summer, sender: Resident) -> Bool {
+  summer.yard.rig.loops_of(sender).any(rope => {
+    summer.yard.line(rope).pegs.count(load => load is :bare) <= 1
+      and summer.yard.rig.stops(rope).all(who => who == sender or summer.yard.wall(who).gaps() <= 1)
+  })
+}
+
 fn expect_rules_hold(plan: Plan, seed: Int, days: Int) {
   var summer = Summer(seed, plan), deliveries = List<Delivery>()
   expect is_all_sunny(summer)
@@ -364,6 +373,7 @@ fn expect_rules_hold(plan: Plan, seed: Int, days: Int) {
     for got in summer.step() {
       expect got.by_pigeon
         or plan.rig.routes.any(stops => stops.has(got.note.from) and stops.has(got.receiver))
+        or plan.pigeons == 0 and was_choked(summer, got.note.from)
       deliveries.push(got)
     }
   }
@@ -514,6 +524,27 @@ test "someone who finds no bare peg hauls over the nearest, unless there are pig
   expect bare_peg_at(summer.yard.line(0), 0) == if pigeons == 0 { 31 } else { none }
 }
 
+test "with no pigeons, a note that takes a loop's last peg is taken in, by someone on its chain" {
+  (pigeons, bare_pegs, full_walls, receivers) = each(
+    (0, 0, 0, [Resident.bruno][..]),  // He's faithful to Ada, but he takes Cleo's tile.
+    (0, 0, 1, [Resident.fede][..]),
+    (0, 0, 2, [Resident.dario][..]),
+    (0, 1, 0, []),
+    (1, 0, 0, []),
+  )
+
+  plan = "loop Fede Cleo Bruno\nloop Cleo Dario\nFede faithful Ada\npigeons {pigeons}"
+  var summer = Summer(1, plans.parse(plan))
+  if full_walls >= 1 { summer.hand_over(:lupe, :bruno, 28) }
+  if full_walls == 2 { summer.hand_over(:milo, :fede, 28) }
+  summer.post(:cleo, :bruno)
+  for peg in bare_pegs..66 {
+    if peg != 16 { summer.yard.send(:cleo, 100 + peg, :bruno, 0, peg) }
+  }
+
+  expect summer.work_for(0, 100).map(got => got.receiver) == receivers
+}
+
 // They're on a loop, and owe a reply, or have someone to write to and a tile to spare.
 fn has_note_to_send(summer: Summer, who: Resident) -> Bool {
   heart = summer.heart(who)
@@ -548,4 +579,12 @@ test "notes get sent on short loops, even when the pegs and the walls are all fu
   set_time_limit(120s)
   plan = each("loop Ada Bruno Cleo\npigeons 0", "loop Ada Gilda\npigeons 0", samples.funnel)
   expect_nobody_is_stuck(plans.parse(plan), each(1..=10))
+}
+
+test "clearing a full loop breaks no rule" {
+  expect_rules_hold(plans.parse(samples.funnel), each(1..=3), 200)
+
+  // Here the nearest wall with room, Dario's, is on no loop.
+  apart = samples.funnel.replace("loop Cleo Dario Elio Fede", "loop Cleo Fede")
+  expect_rules_hold(plans.parse(apart), each(1..=3), 200)
 }
