@@ -17,6 +17,16 @@ claim never uses heart.Heart.replied except [summer.Summer.consider_writing]
 claim never uses courtyard.Courtyard.receive except [summer.Summer.deliver]
 claim never uses heart.Heart.receive except [summer.Summer.deliver]
 
+// Frames are only saved and removed through an open folder, as its path may later lead elsewhere.
+claim never uses files except [
+  files.read,
+  io.Folder.open_or_create,
+  io.Folder.lock,
+  io.Folder.save,
+  io.Folder.remove,
+  io.Folder.open_to_write,
+]
+
 // Simulates a summer of love notes in a mosaic courtyard, saves it as PPM frames, and prints the
 // gossip.
 data Options {

@@ -1,5 +1,6 @@
 // These tests run the real main on a simulated machine.
 import file_details
+import sim
 import server/scenarios {
   CommandResult, check_concurrent, main_host, read_file, read_file_bytes, run_command,
   start_command, write_file,
@@ -596,5 +597,60 @@ test "with no pigeons, notes are still being delivered late in the summer" with 
     })
 
     expect totals[0] < totals[1] < totals[2] < totals[3]
+  })
+}
+
+fn write_film(name: Str) {
+  for frame in 0..2 {
+    write_file("frames/frame-{frame.zero_pad(4)}.ppm", "{name} {frame}")
+  }
+}
+
+fn is_locked(folder: Path) -> Bool {
+  _ = io.lock(folder, 0s) catch io.Error { reason: :busy, .. } { return true }
+  false
+}
+
+test "whenever a run's folder is replaced, it keeps to the one that it began with" with scenarios {
+  set_time_limit(120s)
+  is_renamed = each(true, false)
+  operation = each(1..=60)
+  with_tool(() => {
+    write_film("earlier")
+    earlier = frames_in("frames")
+    (result, swapped) = sim.pause_at_file_operation(
+      operation,
+      1m,
+      () => run_command("--days 1 --frames 2"),
+      _ => {
+        taken = frames_in("frames")
+        had_begun = taken != earlier or main_host().run_function(() => is_locked("frames/"))
+        main_host().run_function(() => {
+          if is_renamed { io.rename("frames", "old") } else { io.remove_tree("frames") }
+        })
+
+        write_film("next")
+        (had_begun, taken, frames_in("frames"))
+      },
+    )
+
+    if operation == 60 { expect swapped is none }  // So no operation was left out.
+    (had_begun, taken, next) = swapped else return
+    expect run_command("--days 1 --frames 2 --out own").exit_code == 0
+    (own, left) = (frames_in("own"), frames_in("frames"))
+
+    // If the run hadn't begun yet, it may begin with the new folder.
+    if not had_begun and left == own and result.exit_code == 0 { return }
+
+    is_untouched = left == next
+    is_finished = (if is_renamed { frames_in("old") } else { taken }) == own
+    expect is_untouched
+    if is_renamed or is_finished {
+      expect is_finished and result.exit_code == 0
+    } else {
+      expect result.exit_code == 1
+      expect result.stderr.starts_with("laundry: \"frames\" was moved or removed during the run")
+        or not had_begun and result.stderr == "laundry: \"frames\": no such file or folder\n"
+    }
   })
 }

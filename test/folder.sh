@@ -20,21 +20,21 @@ interrupt() {
   kill -CONT "$long_run"
   wait "$long_run" && status=0 || status=$?
   test "$short_status" -eq 0
-  diff -r short frames
+  diff -rq short frames
   rm -r frames
 }
 
 interrupt mv frames old
 test "$status" -eq 0
-diff -r long old
+diff -rq long old
 
 interrupt rm -r frames
 test "$status" -eq 1
-grep -q 'was removed during the run' complaint
+grep -q 'removed during the run' complaint
 
 # A linked folder works, and a run stays with it if the link is taken away.
 mkdir linked
 ln -s linked frames
 interrupt rm frames
 test "$status" -eq 0
-diff -r long linked
+diff -rq long linked
