@@ -18,7 +18,8 @@ These hold with no plan, and for every plan that's accepted.
 5. The last frame is a true record: it shows every tile, in the wall where it ended up.
 6. Nobody is given a note that they sent themselves.
 7. A seed and a plan always tell the same story, however many frames are taken of it.
-8. A folder never has the frames of two films.
+8. A folder never has the frames of two films. A run never saves or removes anything in a folder that
+   has taken the place of the one that it began with.
 9. With no pigeons, a tile only ever reaches walls that a chain of loops joins to its first wall.
 10. With no plan, or the usual one, every seed prints what it did before there were plans, and its
     frames differ from those only in the ropes' colors.
