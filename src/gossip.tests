@@ -28,6 +28,13 @@ test "a romance is traced to the first tile between the two, whichever of them g
   expect news_after(delivery(:cleo, :dario, :dario, :cleo)) == opening + "Cleo wrote to Dario."
 }
 
+test "a romance that began with a mistaken sender says so, though a pigeon took the tile astray" {
+  var gossip = Gossip()
+  _ = gossip.hear(Delivery { ..delivery(:ada, :bruno, :nonna, :gilda), by_pigeon: true })
+  expect gossip.hear(Delivery { ..delivery(:nonna, :gilda, :gilda, :nonna), is_new_love: true })
+    == "Gilda falls for Nonna. It began when Nonna mistook a tile from Ada for Gilda's."
+}
+
 test "the grandmother's pink is news now and then" {
   tile = Wall(:fede).slots.filter_map(held => held).first_where(tile => tile.is_pink())
     else panic("no pink")
