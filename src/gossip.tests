@@ -35,6 +35,25 @@ test "a romance that began with a mistaken sender says so, though a pigeon took 
     == "Gilda falls for Nonna. It began when Nonna mistook a tile from Ada for Gilda's."
 }
 
+test "however a romance began, the gossip names both people in saying so" {
+  (receiver, supposed) = (each(Resident.all), each(Resident.all))
+  if receiver == supposed { return }
+  for from in Resident.all {
+    for to in Resident.all {
+      for by_pigeon in [false, true] {
+        var gossip = Gossip()
+        first = Delivery { ..delivery(from, to, receiver, supposed), by_pigeon, is_new_love: true }
+        answer = Delivery { ..delivery(receiver, supposed, supposed, receiver), is_new_love: true }
+        for got in [first, answer] {
+          news = gossip.hear(got) else panic("a new love is news")
+          (_, some(beginning)) = news.cut_text("It began when") else panic("it has no beginning")
+          expect beginning.contains(receiver.title) and beginning.contains(supposed.title)
+        }
+      }
+    }
+  }
+}
+
 test "the grandmother's pink is news now and then" {
   tile = Wall(:fede).slots.filter_map(held => held).first_where(tile => tile.is_pink())
     else panic("no pink")
