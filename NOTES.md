@@ -22,12 +22,13 @@ These hold with no plan, and for every plan that's accepted.
    has taken the place of the one that it began with.
 9. With no pigeons, a tile only ever reaches walls that a chain of loops joins to its first wall.
 10. With no plan, or the usual one, every seed prints what it did before there were plans, and its
-    frames differ from those only in the ropes' colors.
+    frames differ from those only in the ropes' colors, except as rule 15 needs.
 11. Until the last evening, a summer goes exactly as it would without `leftovers`.
 12. A plan without `leftovers` prints and paints exactly what it did before there was that statement,
-    except as rule 13 needs when there are no pigeons.
+    except as rule 15 needs, and rule 13 when there are no pigeons.
 13. Someone on a loop who has a note to send gets it sent, if the summer is long enough.
 14. A summer with pigeons makes exactly the deliveries that it did before there was a rule 13.
+15. Every "It began when" names both people in the romance.
 
 ## Other rules
 - Each wall has its own color and one pink heart, in its own shade of pink.
@@ -62,6 +63,8 @@ These hold with no plan, and for every plan that's accepted.
 - Every garment starts at its sunny spot, and is hauled back there, on either strand, for the last
   frame.
 - Washing may cover a pulley, a face or another garment, even in the last frame, but never a wall.
+- A romance is traced to the first tile that either of the two supposed was from the other. If it was
+  put down to the wrong sender, the gossip says "mistook", even if it went astray or came by pigeon.
 - The opening caption is "Ada loves Bruno, Lupe loves Milo, and Nonna has sheets to dry." if those two
   start with those sweethearts and a sheet is out. Otherwise it's "Summer begins."
 - A plan's words are case-sensitive, and any Unicode white space separates them. Its numbers are

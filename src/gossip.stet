@@ -51,13 +51,14 @@ pub fn Gossip.hear(edit self, got: Delivery) -> Text? {
   @headline
 }
 
+// The romance is between the receiver and the supposed sender, so this has to name them both.
 fn mishap(got: Delivery) -> Text {
   (from, to, receiver) = (got.note.from.title, got.note.to.title, got.receiver.title)
-  if got.receiver != got.note.to {
+  if got.supposed != got.note.from {
+    "{receiver} mistook a tile from {from} for {got.supposed.title}'s"
+  } else if got.receiver != got.note.to {
     arrival = if got.by_pigeon { "a pigeon gave {receiver}" } else { "{receiver} got" }
     "{arrival} a tile that {from} meant for {to}"
-  } else if got.supposed != got.note.from {
-    "{receiver} mistook a tile from {from} for {got.supposed.title}'s"
   } else {
     "{from} wrote to {to}"
   }

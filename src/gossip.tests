@@ -19,10 +19,12 @@ fn news_after(first: Delivery) -> Text? {
 
 test "a romance is traced to the first tile between the two, whichever of them got it" {
   opening = "Cleo falls for Dario. It began when "
-  stray = delivery(:ada, :bruno, :dario, :cleo)
-  expect news_after(stray) == opening + "Dario got a tile that Ada meant for Bruno."
+  stray = delivery(:cleo, :bruno, :dario, :cleo)
+  expect news_after(stray) == opening + "Dario got a tile that Cleo meant for Bruno."
   expect news_after(Delivery { ..stray, by_pigeon: true })
-    == opening + "a pigeon gave Dario a tile that Ada meant for Bruno."
+    == opening + "a pigeon gave Dario a tile that Cleo meant for Bruno."
+  expect news_after(delivery(:ada, :bruno, :dario, :cleo))
+    == opening + "Dario mistook a tile from Ada for Cleo's."
   expect news_after(delivery(:ada, :cleo, :cleo, :dario))
     == opening + "Cleo mistook a tile from Ada for Dario's."
   expect news_after(delivery(:cleo, :dario, :dario, :cleo)) == opening + "Cleo wrote to Dario."
@@ -78,7 +80,7 @@ test "every romance can be lettered, and fits in a caption beside a five-digit d
   var paper = Canvas(1, 1)
   (from, to) = (each(Resident.all), each(Resident.all))
   for receiver in Resident.all {
-    for supposed in [from, to] {
+    for supposed in Resident.all {
       for by_pigeon in [false, true] {
         var gossip = Gossip()
         got = Delivery { ..delivery(from, to, receiver, supposed), by_pigeon, is_new_love: true }

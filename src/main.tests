@@ -312,8 +312,8 @@ test "the usual plan tells the usual story" with scenarios {
   story = """
     Day 3: Nonna has had 1 pink tile. She only wanted to dry her sheets.
     Day 9: Elio falls for Dario. It began when Elio got a tile that Dario meant for Fede.
-    Day 9: Gilda falls for Nonna. It began when a pigeon gave Nonna a tile that Ada meant for Bruno.
-    Day 10: Uncle falls for Nonna. It began when Uncle got a tile that Gilda meant for Cleo.
+    Day 9: Gilda falls for Nonna. It began when Nonna mistook a tile from Ada for Gilda's.
+    Day 10: Uncle falls for Nonna. It began when Uncle mistook a tile from Gilda for Nonna's.
 
     Wall of  Loves    Ada Bruno  Cleo Dario  Elio  Fede Nonna Gilda Uncle  Ines  Lupe  Milo  Pink
     Ada      Bruno    271    24     2     .     .     .     .     .     .     .     .     .    20
@@ -430,12 +430,12 @@ test "Ada keeps the leftovers of the usual summer" with scenarios {
   story = """
     Day 3: Nonna has had 1 pink tile. She only wanted to dry her sheets.
     Day 9: Elio falls for Dario. It began when Elio got a tile that Dario meant for Fede.
-    Day 9: Gilda falls for Nonna. It began when a pigeon gave Nonna a tile that Ada meant for Bruno.
-    Day 10: Uncle falls for Nonna. It began when Uncle got a tile that Gilda meant for Cleo.
+    Day 9: Gilda falls for Nonna. It began when Nonna mistook a tile from Ada for Gilda's.
+    Day 10: Uncle falls for Nonna. It began when Uncle mistook a tile from Gilda for Nonna's.
     Day 14: Fede falls for Nonna. It began when Nonna got a tile that Fede meant for Dario.
-    Day 15: Cleo falls for Ada. It began when Cleo got a tile that Bruno meant for Ada.
+    Day 15: Cleo falls for Ada. It began when Cleo mistook a tile from Bruno for Ada's.
     Day 18: Nonna has had 25 pink tiles. She only wanted to dry her sheets.
-    Day 19: Ines falls for Uncle. It began when Ines got a tile that Nonna meant for Uncle.
+    Day 19: Ines falls for Uncle. It began when Ines mistook a tile from Nonna for Uncle's.
     Day 27: Dario falls for Cleo. It began when Dario got a tile that Cleo meant for Ada.
     Day 27: Cleo falls for Dario. It began when Dario got a tile that Cleo meant for Ada.
     Day 29: Nonna has had 50 pink tiles. She only wanted to dry her sheets.
@@ -498,7 +498,7 @@ test "Uncle keeps the leftovers of three days" with scenarios {
 test "Nonna keeps the leftovers, until her wall is full" with scenarios {
   story = """
     Day 1: Nonna has had 1 pink tile. She only wanted to dry her sheets.
-    Day 8: Gilda falls for Nonna. It began when a pigeon gave Nonna a tile that Milo meant for Lupe.
+    Day 8: Gilda falls for Nonna. It began when Nonna mistook a tile from Milo for Gilda's.
     Day 15: Cleo falls for Dario. It began when Dario got a tile that Cleo meant for Bruno.
     Day 16: Ines falls for Uncle. It began when Uncle got a tile that Ines meant for Gilda.
     Day 17: Uncle falls for Nonna. It began when Uncle mistook a tile from Gilda for Nonna's.
@@ -573,9 +573,8 @@ test "the gossip, the account and the last frame show a keeper who falls in love
       .lines()
       .map(line => "{line}")
     expect kept[..kept.size - 16]
-      == without[..without.size - 16] + [
-        "Day 20: Ines falls for Uncle. It began when a pigeon gave Ines a tile that Milo meant for Lupe.",
-      ]
+      == without[..without.size - 16]
+        + ["Day 20: Ines falls for Uncle. It began when Ines mistook a tile from Milo for Uncle's."]
 
     last = saved_frame(2)
     expect kept.last_items(14)[..12].map(row => row.words().list().join(" "))
@@ -652,5 +651,136 @@ test "whenever a run's folder is replaced, it keeps to the one that it began wit
       expect result.stderr.starts_with("laundry: \"frames\" was moved or removed during the run")
         or not had_begun and result.stderr == "laundry: \"frames\": no such file or folder\n"
     }
+  })
+}
+
+test "the gossip of seed 45 explains each romance" with scenarios {
+  story = """
+    Day 1: Nonna has had 1 pink tile. She only wanted to dry her sheets.
+    Day 8: Gilda falls for Nonna. It began when Nonna mistook a tile from Milo for Gilda's.
+    Day 15: Cleo falls for Dario. It began when Dario got a tile that Cleo meant for Bruno.
+    Day 16: Ines falls for Uncle. It began when Uncle got a tile that Ines meant for Gilda.
+    Day 17: Uncle falls for Nonna. It began when Uncle mistook a tile from Gilda for Nonna's.
+    Day 19: Fede falls for Dario. It began when Dario wrote to Fede.
+    Day 19: Elio falls for Fede. It began when Elio got a tile that Fede meant for Dario.
+    Day 20: Dario falls for Cleo. It began when Dario got a tile that Cleo meant for Bruno.
+
+    Wall of  Loves    Ada Bruno  Cleo Dario  Elio  Fede Nonna Gilda Uncle  Ines  Lupe  Milo  Pink
+    Ada      Bruno    229    55     .     .     .     .     1     .     1     .     .     .    27
+    Bruno    Ada       62   225     .     1     .     .     .     1     .     .     .     .    21
+    Cleo     Dario      1     8   251    44     .     .     .     .     1     .     1     .    26
+    Dario    Cleo       1     3    42   211     6    13     .     3     6     .     .     .    29
+    Elio     Fede       .     1     .    12   267    15     1     1     1     .     .     .    28
+    Fede     Dario      .     .     .    10    18   263     1     1     1     .     .     .    27
+    Nonna    -          .     .     .     .     .     .   273     1     .     .     .     .    47
+    Gilda    Nonna      .     .     .     3     1     1    16   266    12     5     1     .    17
+    Uncle    Nonna      .     .     .     8     .     1     .    14   255    20     1     2    29
+    Ines     Uncle      .     .     .     1     .     .     1     6    15   268     .     .    28
+    Lupe     Milo       .     1     .     1     1     .     .     .     1     .   227    59    28
+    Milo     Lupe       .     .     .     2     .     .     .     .     .     .    63   232    17
+
+    727 delivered, 192 to the wrong balcony, 183 put down to the wrong sender, 39 by pigeon.
+
+    """
+
+  with_tool(() => {
+    expect run_command("--seed 45 --days 20 --frames 1") == CommandResult { stdout: story }
+  })
+}
+
+test "the gossip of seed 4 explains each romance" with scenarios {
+  story = """
+    Day 2: Nonna has had 1 pink tile. She only wanted to dry her sheets.
+    Day 12: Uncle falls for Milo. It began when Uncle got a tile that Milo meant for Lupe.
+    Day 13: Cleo falls for Ada. It began when Cleo mistook a tile from Bruno for Ada's.
+    Day 14: Dario falls for Uncle. It began when Dario got a tile that Uncle meant for Milo.
+    Day 15: Dario falls for Cleo. It began when Dario got a tile that Cleo meant for Ada.
+    Day 19: Elio falls for Fede. It began when Fede mistook a tile from Nonna for Elio's.
+    Day 21: Fede falls for Nonna. It began when Nonna got a tile that Fede meant for Dario.
+    Day 23: Gilda falls for Nonna. It began when Nonna mistook a tile from Bruno for Gilda's.
+    Day 27: Nonna has had 25 pink tiles. She only wanted to dry her sheets.
+
+    Wall of  Loves    Ada Bruno  Cleo Dario  Elio  Fede Nonna Gilda Uncle  Ines  Lupe  Milo  Pink
+    Ada      Bruno    192    89     3     3     .     .     1     .     .     .     .     .    22
+    Bruno    Ada       95   192     .     .     .     .     1     .     1     .     .     .    22
+    Cleo     Ada        4    10   222    73     1     1     .     1     1     .     .     .    15
+    Dario    Cleo       .     .    67   101    20    14     3     2    64     .     3     3    35
+    Elio     Fede       .     1     1    17   248    22     1     1     1     .     .     .    26
+    Fede     Nonna      2     1     .    20    23   248     4     1     1     .     .     1    23
+    Nonna    -          .     .     .     .     .     2   257     .     2     .     .     .    63
+    Gilda    Nonna      .     .     .     3     1     3    18   271     8     3     2     1    19
+    Uncle    Milo       .     .     .    69     .     3     5    15   204     9     3     8    23
+    Ines     -          .     .     .     2     .     .     3     1     7   281     .     .    28
+    Lupe     Milo       .     .     .     3     .     .     .     1     2     .   188    87    23
+    Milo     Lupe       .     .     .     2     .     .     .     .     2     .    97   193    25
+
+    1,209 delivered, 347 to the wrong balcony, 325 put down to the wrong sender, 69 by pigeon.
+
+    """
+
+  with_tool(() => {
+    expect run_command("--seed 4 --days 30 --frames 1") == CommandResult { stdout: story }
+  })
+}
+
+test "the gossip of seed 11 explains each romance" with scenarios {
+  story = """
+    Day 5: Nonna has had 1 pink tile. She only wanted to dry her sheets.
+    Day 14: Elio falls for Dario. It began when a pigeon gave Elio a tile that Dario meant for Ada.
+    Day 15: Fede falls for Dario. It began when Fede mistook a tile from Elio for Dario's.
+    Day 16: Uncle falls for Dario. It began when Dario got a tile that Uncle meant for Milo.
+    Day 17: Cleo falls for Ada. It began when Cleo mistook a tile from Bruno for Ada's.
+    Day 18: Gilda falls for Nonna. It began when Nonna mistook a tile from Lupe for Gilda's.
+    Day 20: Dario falls for Uncle. It began when Dario got a tile that Uncle meant for Milo.
+
+    Wall of  Loves    Ada Bruno  Cleo Dario  Elio  Fede Nonna Gilda Uncle  Ines  Lupe  Milo  Pink
+    Ada      Bruno    224    65     1     1     .     .     .     .     .     .     .     .    24
+    Bruno    Ada       66   219     1     1     .     .     .     .     1     .     .     .    23
+    Cleo     Ada        1     9   257    24     .     .     .     1     1     .     .     1    29
+    Dario    Uncle      1     .    31   201    13    14     1     1    41     .     1     1    28
+    Elio     Dario      .     .     1    14   268     6     1     .     .     .     .     .    28
+    Fede     Dario      .     .     .    11    10   272     1     .     1     1     .     .    23
+    Nonna    -          .     .     .     .     .     .   280     1     .     .     .     .    41
+    Gilda    Nonna      .     .     .     1     1     1     8   281     4     2     .     .    25
+    Uncle    Dario      .     .     1    37     .     .     2     7   232    11     3     6    30
+    Ines     -          .     .     .     1     .     .     .     2    11   279     .     1    27
+    Lupe     Milo       .     .     .     1     1     .     .     .     2     .   229    59    17
+    Milo     Lupe       1     .     1     1     .     .     .     .     .     .    60   225    29
+
+    683 delivered, 201 to the wrong balcony, 172 put down to the wrong sender, 38 by pigeon.
+
+    """
+
+  with_tool(() => {
+    expect run_command("--seed 11 --days 20 --frames 1") == CommandResult { stdout: story }
+  })
+}
+
+test "with one pigeon, the plan that jams with none goes as it always did" with scenarios {
+  story = """
+    Day 3: Nonna has had 1 pink tile. She only wanted to dry her sheets.
+    Day 58: Cleo falls for Ada. It began when Cleo mistook a tile from Bruno for Ada's.
+
+    Wall of  Loves    Ada Bruno  Cleo Dario  Elio  Fede Nonna Gilda Uncle  Ines  Lupe  Milo  Pink
+    Ada      Bruno     73   196    15     .     .     .     .     .     .     .     .     .    26
+    Bruno    Ada      215    77     5     .     .     .     .     .     .     .     .     .    15
+    Cleo     Ada        3    20   260     .     .     .     .     .     .     .     .     .    37
+    Dario    -          .     .     1   293     .     .     .     .     .     .     .     .    27
+    Elio     -          .     .     2     .   293     .     .     .     .     .     .     .    27
+    Fede     -          1     .     1     .     .   293     .     .     .     .     .     .    27
+    Nonna    -          1     .     .     .     .     .   293     .     .     .     .     .    30
+    Gilda    -          .     .     1     .     .     .     .   293     .     .     .     .    27
+    Uncle    -          .     .     3     .     .     .     .     .   293     .     .     .    27
+    Ines     -          .     .     2     .     .     .     .     .     .   293     .     .    27
+    Lupe     Milo       .     .     1     .     .     .     .     .     .     .   293     .    27
+    Milo     Lupe       .     .     2     .     .     .     .     .     .     .     .   293    27
+
+    628 delivered, 56 to the wrong balcony, 45 put down to the wrong sender, 24 by pigeon.
+
+    """
+
+  with_tool(() => {
+    expect run_plan("loop Ada Bruno Cleo\npigeons 1\n", "--seed 3 --frames 1")
+      == CommandResult { stdout: story }
   })
 }

@@ -38,13 +38,20 @@ cmp frames/frame-0030.ppm alone/frame-0000.ppm
 census decade/frame-0000.ppm > last
 cmp first last
 
-# Each seed prints what it did before there were plans.
+# Each seed prints what it did before there were plans, but for how romances are explained.
 for seed in $(seq 2 21); do "$PROGRAM" --seed "$seed" --frames 1 --out alone; done > stories
-test "$(cksum < story)" = "2165629671 2451"
-test "$(cksum < story-decade)" = "513048443 19474"
-test "$(cksum < stories)" = "958447185 51431"
+test "$(cksum < story)" = "214260766 2442"
+test "$(cksum < story-decade)" = "2168676035 19453"
+test "$(cksum < stories)" = "4207466655 51138"
 
-# Nor under the largest plan: every pulley, as much washing as may be, and six pigeons.
+# Summers with a pigeon go as they did before jams were cleared, even on the loops that jammed most.
+for stops in 'Ada Bruno Cleo' 'Ada Gilda'; do
+  printf 'loop %s\npigeons 1\n' "$stops" > short
+  for seed in $(seq 1 10); do "$PROGRAM" --plan short --seed "$seed" --days 400 --frames 1 --out alone; done
+done > stories
+test "$(sed 's/ It began when .*//' stories | cksum)" = "463220477 28127"
+
+# No tile goes missing under the largest plan: every pulley, as much washing as may be, and six pigeons.
 for _ in 1 2 3; do
   printf '%s\n' 'loop Ada Bruno Cleo Dario Elio Fede' 'washing dress 0' 'washing shirt 1' 'washing dress 80'
   printf '%s\n' 'loop Nonna Gilda Uncle Ines Lupe Milo' 'washing sheet 80' 'washing socks 9' 'washing underpants 0'
