@@ -365,6 +365,8 @@ test "if nobody on a loop has cause to write, nothing happens all summer" with s
   with_tool(() => {
     expect run_plan("loop Cleo Fede\nwashing dress 8\nInes sleuth Nonna\npigeons 6\n", "--frames 1")
       == CommandResult { stdout: story }
+    expect run_plan("# a quiet summer\rloop Cleo Fede\rpigeons 0\r", "--frames 1")
+      == CommandResult { stdout: story.replace("Ines     Nonna", "Ines     -    ") }
   })
 }
 
@@ -782,5 +784,38 @@ test "with one pigeon, the plan that jams with none goes as it always did" with 
   with_tool(() => {
     expect run_plan("loop Ada Bruno Cleo\npigeons 1\n", "--seed 3 --frames 1")
       == CommandResult { stdout: story }
+  })
+}
+
+test "a plan whose lines end with CR alone is read, even after a comment" with scenarios {
+  shown = """
+    loop Ada Bruno
+    Ada faithful Bruno
+    Bruno faithful Ada
+    Cleo dreamer
+    Dario flirt
+    Elio sleuth
+    Fede dreamer
+    Gilda dreamer
+    Uncle dreamer
+    Ines sleuth
+    Lupe faithful Milo
+    Milo faithful Lupe
+    pigeons 0
+
+    """
+
+  with_tool(() => {
+    expect run_plan("# hello\rloop Ada Bruno\rpigeons 0\r", "--show-plan")
+      == CommandResult { stdout: shown }
+    expect run_plan("# mixed\rloop Ada Bruno\r\n\rpigeons 7\n", "--show-plan") == CommandResult {
+      exit_code: 2,
+      stderr: "laundry: line 4: there may be six pigeons at most\n",
+    }
+
+    expect run_plan("pigeons 1\nloop Ada\rBruno\n", "--show-plan") == CommandResult {
+      exit_code: 2,
+      stderr: "laundry: line 2: a loop needs two or more balconies\n",
+    }
   })
 }
