@@ -1,3 +1,4 @@
+import random
 import ./rigging { Washing }
 import ./samples
 
@@ -121,6 +122,23 @@ test "any text is either accepted, or refused at its first bad line" (statements
     expect complaint(text.lines()[..e.number - 1].join("\n")) == "accepted"
     return
   }
+}
+
+test "line endings change neither a plan nor the number of its bad line" (seed: Int) {
+  var rng = random.new(seed), text = "", lines = 0
+  plan = samples.random_plan(seed)
+  for statement in plan.statements() {
+    for content in ["# a comment", "", statement][rng.below(3)..] {
+      // An LF that came straight after a CR would be part of that ending.
+      endings: List<Text> = ["\r", "\r\n", "\n"]
+      text.add(content)
+      text.add(endings[rng.below(if text.ends_with("\r") { 2 } else { 3 })])
+      lines += 1
+    }
+  }
+
+  expect parse(text) == plan
+  expect complaint(text + "pigeons") == "{lines + 1}: pigeons takes one number"
 }
 
 test "a plan that's written out reads back the same" (seed: Int) {
