@@ -68,8 +68,8 @@ These hold with no plan, and for every plan that's accepted.
 - The opening caption is "Ada loves Bruno, Lupe loves Milo, and Nonna has sheets to dry." if those two
   start with those sweethearts and a sheet is out. Otherwise it's "Summer begins."
 - A plan's words are case-sensitive, and any Unicode white space separates them. Its numbers are
-  plain digits, with no sign. Its lines end with LF or CR LF. Bytes that aren't UTF-8 are a mistake
-  on their line, unless it's a comment.
+  plain digits, with no sign. Bytes that aren't UTF-8 are a mistake on their line, unless it's a
+  comment.
 - A plan may rig the same loop twice, or hang the same kind of garment twice. Someone who's recast
   with no second name starts with no sweetheart.
 - A plan that's mistaken or unreadable stops the run before anything is printed, made or removed.

@@ -47,10 +47,10 @@ pub fn Plan.statements(self) -> List<Text> {
 // Lines are counted from 1, including those that are skipped.
 pub data BadLine { number: Int, reason: Text }
 
-// Fails at the first bad line.
+// Fails at the first bad line. A line ends with LF, CR LF or CR.
 pub fn parse(text: Str) -> Plan {
   var draft = Draft {}
-  for index, statement in text.lines() {
+  for index, statement in text.replace("\r\n", "\n").replace("\r", "\n").lines() {
     words = unicode.words(statement)
     if words.is_empty() or words[0].starts_with("#") { continue }
     draft.add(words) catch e { fail BadLine { number: index + 1, reason: e.reason } }

@@ -116,10 +116,13 @@ test "leftovers takes one name, once" {
   expect complaint("leftovers Ada\nleftovers Milo") == "2: Ada already keeps the leftovers"
 }
 
+const line_ends = ascii_set("\r\n")
+
 test "any text is either accepted, or refused at its first bad line" (statements: List<Text>) {
   text = statements.join("\n")
   _ = parse(text) catch e {
-    expect complaint(text.lines()[..e.number - 1].join("\n")) == "accepted"
+    lines = text.split_text("\r\n").list().flat_map(part => part.split_in(line_ends))
+    expect complaint(lines[..e.number - 1].join("\n")) == "accepted"
     return
   }
 }
