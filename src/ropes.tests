@@ -1,3 +1,4 @@
+import ./plans
 import ./samples { usual_loops }
 import ./viewer
 
@@ -88,4 +89,13 @@ test "any loop has a brass pulley at each of its balconies, and two strands betw
       }
     }
   }
+}
+
+fn painted_plan(text: Str) -> Canvas { painted(Courtyard(plans.parse(text).rig, 0), 0) }
+
+test "the dress and the socks keep their shapes on steep ropes" {
+  steep = painted_plan("loop Ada Milo Cleo\nwashing socks 8\nwashing dress 24")
+  level = painted_plan("loop Cleo Dario\nwashing dress 8\nloop Lupe Milo\nwashing socks 8")
+  garment = each(Garment.dress, :socks)
+  expect viewer.shape_of(steep, garment).spread < 1.1 * viewer.shape_of(level, garment).spread
 }

@@ -131,6 +131,25 @@ pub fn is_hanging(frame: Canvas, garment: Garment, at: Point, steepest: Int = 1)
   false
 }
 
+// `area` counts the pixels of a garment's main color, and `spread` is their mean squared distance
+// from their middle. Stretching a garment adds to its spread, and moving or turning it doesn't.
+pub data Shape { area: Int, spread: F64 }
+
+pub fn shape_of(frame: Canvas, garment: Garment) -> Shape {
+  cloth: Color = if garment is :underpants { 0xfffaf0 } else { cut_of(garment).cloth }
+  var area = 0, sum = point(0.0, 0.0), squares = 0.0
+  for y in 0..frame.height {
+    for x in 338..942 {
+      if frame.pixel(x, y) != cloth { continue }
+      area += 1
+      sum = sum + point(F64(x), F64(y))
+      squares += F64(x * x + y * y)
+    }
+  }
+
+  Shape { area, spread: squares / F64(area) - sum.length_squared() / F64(area * area) }
+}
+
 // Looks along both strands of a loop for a garment.
 pub fn places_of(frame: Canvas, garment: Garment, rope: Loop) -> List<Place> {
   Strand.all
