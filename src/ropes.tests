@@ -1,3 +1,5 @@
+import codec
+import sha256
 import ./plans
 import ./samples { usual_loops }
 import ./viewer
@@ -98,4 +100,73 @@ test "the dress and the socks keep their shapes on steep ropes" {
   level = painted_plan("loop Cleo Dario\nwashing dress 8\nloop Lupe Milo\nwashing socks 8")
   garment = each(Garment.dress, :socks)
   expect viewer.shape_of(steep, garment).spread < 1.1 * viewer.shape_of(level, garment).spread
+}
+
+// Paints a garment on the first of some loops, but not the loops themselves.
+fn hung_alone(loops: [List<Resident>], garment: Garment, place: Place) -> (Canvas, Rigging) {
+  var rig = rigging.bare
+  for stops in loops { rig.add_loop(stops) }
+  var frame = Canvas(layout.width, layout.height)
+  paint_garment(edit frame, garment, Cloth(rig, 0, place, place.spot))
+  (frame, rig)
+}
+
+// The shapes that a garment can have on the usual ropes.
+fn usual_shapes(garment: Garment) -> List<viewer.Shape> {
+  rigging.usual.loops_of(garment.owner).flat_map(rope => {
+    List.filled_by(49, spot => {
+      var frame = Canvas(layout.width, layout.height)
+      place = Place { strand: :upper, spot }
+      paint_garment(edit frame, garment, Cloth(rigging.usual, rope, place, spot))
+      viewer.shape_of(frame, garment)
+    })
+  })
+}
+
+test "on any rope, a garment hangs clear of the walls, in as good a shape as on the usual ones" {
+  set_time_limit(120s)
+  garment = each(Garment.all)
+  usual = usual_shapes(garment)
+  least_area = usual.map(shape => shape.area).min() else panic("everyone is on a usual loop")
+  most_spread = usual.max_by(shape => shape.spread)?.spread else panic("so is the owner")
+  for west in Resident.all.filter(who => who.house is :west) {
+    for east in Resident.all.filter(who => who.house is :east) {
+      // Later loops raise the first one's pulley, at one end or the other.
+      at_west: List<Resident> = [west, Resident.all[(Int(east) + 2) % 12]]
+      at_east: List<Resident> = [Resident.all[(Int(west) + 2) % 12], east]
+      for (later, place) in [
+        (List<List<Resident>>(), Place { strand: :upper, spot: 8 }),
+        (List.filled(2, at_west), Place { strand: :upper, spot: 0 }),
+        (List.filled(2, at_west), Place { strand: :lower, spot: 16 }),
+        (List.filled(2, at_east), Place { strand: :lower, spot: 0 }),
+        (List.filled(2, at_east), Place { strand: :upper, spot: 16 }),
+      ] {
+        (frame, rig) = hung_alone([[west, east]] + later, garment, place)
+        shape = viewer.shape_of(frame, garment)
+        expect 10 * shape.area >= 9 * least_area and shape.spread <= 1.1 * most_spread
+        expect viewer.is_hanging(frame, garment, viewer.rope_at(0, place, rig), steepest: 2)
+        expect not viewer.has_paint_on_walls(frame)
+      }
+    }
+  }
+}
+
+// These digests were taken before steep ropes were treated any differently.
+test "on the usual ropes, every garment looks as it always did" {
+  (garment, digest) = each(
+    (Garment.sheet, "306943018cf51c62"),
+    (:underpants, "430b5889ff94bce7"),
+    (:socks, "a8320e48b72c19cc"),
+    (:shirt, "6e328b604c51b59f"),
+    (:dress, "8d66c5f7dd675482"),
+  )
+
+  var frame = Canvas(layout.width, layout.height)
+  for rope in rigging.usual.loops_of(garment.owner) {
+    for peg in 0..98 {
+      paint_garment(edit frame, garment, Cloth(rigging.usual, rope, after_hauls(peg, 0), peg))
+    }
+  }
+
+  expect codec.hex(sha256.sha256(frame.ppm())[..8]) == digest
 }

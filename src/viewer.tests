@@ -150,6 +150,17 @@ pub fn shape_of(frame: Canvas, garment: Garment) -> Shape {
   Shape { area, spread: squares / F64(area) - sum.length_squared() / F64(area * area) }
 }
 
+// For a picture that began all black.
+pub fn has_paint_on_walls(frame: Canvas) -> Bool {
+  for y in 104..884 {
+    for x in 18..338 {
+      if frame.pixel(x, y) != black or frame.pixel(1279 - x, y) != black { return true }
+    }
+  }
+
+  false
+}
+
 // Looks along both strands of a loop for a garment.
 pub fn places_of(frame: Canvas, garment: Garment, rope: Loop) -> List<Place> {
   Strand.all
