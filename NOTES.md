@@ -25,10 +25,12 @@ These hold with no plan, and for every plan that's accepted.
     frames differ from those only in the ropes' colors, except as rule 15 needs.
 11. Until the last evening, a summer goes exactly as it would without `leftovers`.
 12. A plan without `leftovers` prints and paints exactly what it did before there was that statement,
-    except as rule 15 needs, and rule 13 when there are no pigeons.
+    except as rules 15 and 16 need, and rule 13 when there are no pigeons.
 13. Someone on a loop who has a note to send gets it sent, if the summer is long enough.
 14. A summer with pigeons makes exactly the deliveries that it did before there was a rule 13.
 15. Every "It began when" names both people in the romance.
+16. A garment hangs from its rope, never covers a wall, and is as easy to recognize on a steep rope as
+    on the usual ones. On those, it looks as it always has.
 
 ## Other rules
 - Each wall has its own color and one pink heart, in its own shade of pink.
@@ -62,7 +64,10 @@ These hold with no plan, and for every plan that's accepted.
   its sender are considered, unless none of them can take it.
 - Every garment starts at its sunny spot, and is hauled back there, on either strand, for the last
   frame.
-- Washing may cover a pulley, a face or another garment, even in the last frame, but never a wall.
+- Washing may cover a pulley, a face, a name or another garment, even in the last frame.
+- A garment hangs level, from a hanger, where its rope would stretch it more than its owner's usual
+  loops do. That's between balconies over one storey apart for the sheet and the dress, and at a slope
+  of over three storeys for the rest, or two for the socks if the rope falls toward the east.
 - A romance is traced to the first tile that either of the two supposed was from the other. If it was
   put down to the wrong sender, the gossip says "mistook", even if it went astray or came by pigeon.
 - The opening caption is "Ada loves Bruno, Lupe loves Milo, and Nonna has sheets to dry." if those two

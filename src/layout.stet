@@ -52,6 +52,13 @@ pub fn pulley(rig: Rigging, owner: Resident, rope: Loop) -> Point {
   spot(owner.house, balcony_front, balcony_floor(owner) - 52 - 24 * below)
 }
 
+// Returns how much lower the east end is than the west, of the span that leads up to a spot.
+pub fn fall_at(rig: Rigging, rope: Loop, spot: Int) -> F64 {
+  stop = max(spot - 1, 0) / span
+  run = pulley(rig, rig.stops(rope)[stop + 1], rope) - pulley(rig, rig.stops(rope)[stop], rope)
+  if run.x > 0.0 { run.y } else { -run.y }
+}
+
 // Returns where a place on a loop is. The rope sags a little between its pulleys.
 pub fn on_rope(rig: Rigging, rope: Loop, place: Place) -> Point {
   stops = rig.stops(rope)

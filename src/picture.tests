@@ -231,7 +231,10 @@ test "a plan's first and last frames show its washing in the sun, and its sweeth
     hooks = line.Strand.all.map(
       strand => viewer.rope_at(item.on, line.Place { strand, spot: item.sunny_spot }, plan.rig)
     )
-    hooks.any(hook => viewer.is_hanging(frame, item.garment, hook, steepest: 2))
+    hooks.any(hook => {
+      viewer.is_hanging(frame, item.garment, hook, steepest: 2)
+        or viewer.is_on_hanger(frame, item.garment, hook)
+    })
   })
 
   expect seen == plan.rig.washing

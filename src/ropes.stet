@@ -22,7 +22,11 @@ pub fn paint(edit canvas: Canvas, yard: Courtyard, tick: Int) {
   for rope in yard.rig.loops() {
     for peg, load in yard.line(rope).pegs {
       :laundry(garment) = load else continue
-      paint_garment(edit canvas, garment, Cloth(yard.rig, rope, yard.line(rope).place(peg), tick))
+      paint_garment(
+        edit canvas,
+        garment,
+        Cloth(yard.rig, rope, garment, yard.line(rope).place(peg), tick),
+      )
     }
   }
 
@@ -67,14 +71,30 @@ fn paint_peg(edit canvas: Canvas, at: Point) {
   canvas.stroke(at - point(0.0, 3.0), at + point(0.0, 4.0), 2.5, peg_wood)
 }
 
-// A garment is drawn flat, with x along the rope and y down from it. This hangs it in the breeze.
-type Cloth { anchor: Point, slope: F64, breeze: F64 }
+// A garment that's pegged straight to a rope is slanted with it. These are the most that a span may
+// rise and fall toward the east, in pixels, and leave it in about the shape that it has on its
+// owner's usual loops. The socks point east, so a fall stretches them more than a rise.
+table steepest(garment: Garment) -> (F64, F64) {
+  :sheet or :dress      => (180.0, 180.0)
+  :shirt or :underpants => (396.0, 396.0)
+  :socks                => (396.0, 264.0)
+}
 
-fn Cloth.new(rig: Rigging, rope: Loop, place: Place, tick: Int) -> Cloth {
+// A garment is drawn flat, with x along its top and y down from it. This hangs it in the breeze. On
+// a rope that's too steep for it, it hangs level, from a hanger that's pegged at `hook`.
+type Cloth { anchor: Point, slope: F64, breeze: F64, hook: Point? = none }
+
+fn Cloth.new(rig: Rigging, rope: Loop, garment: Garment, place: Place, tick: Int) -> Cloth {
   anchor = on_rope(rig, rope, place)
+  breeze = 0.1 * (F64(tick) * 0.23 + anchor.y / 90.0).sin()
+  (most_rise, most_fall) = steepest(garment)
+  if not (-most_rise <= layout.fall_at(rig, rope, place.spot) <= most_fall) {
+    return Cloth { anchor: anchor + point(0.0, 14.0), slope: 0.0, breeze, hook: anchor }
+  }
+
   neighbor = if place.spot > 0 { place.spot - 1 } else { 1 }
   run = on_rope(rig, rope, Place { ..place, spot: neighbor }) - anchor
-  Cloth { anchor, slope: run.y / run.x, breeze: 0.1 * (F64(tick) * 0.23 + anchor.y / 90.0).sin() }
+  Cloth { anchor, slope: run.y / run.x, breeze }
 }
 
 fn Cloth.at(self, x: Int, y: Int) -> Point {
@@ -123,7 +143,16 @@ fn paint_garment(edit canvas: Canvas, garment: Garment, cloth: Cloth) {
   }
 
   peg_from_middle = if garment is :sheet | :underpants { 42 } else { 9 }
-  for side in [-1, 1] { paint_peg(edit canvas, cloth.at(side * peg_from_middle, 0)) }
+  pegs = [cloth.at(-peg_from_middle, 0), cloth.at(peg_from_middle, 0)]
+  if cloth.hook is some(hook) {
+    for (from, to) in [(hook, pegs[0]), (hook, pegs[1]), (pegs[0], pegs[1])] {
+      canvas.stroke(from, to, 1.5, hemp)
+    }
+
+    paint_peg(edit canvas, hook)
+  }
+
+  for at in pegs { paint_peg(edit canvas, at) }
 }
 
 fn paint_sheet(edit canvas: Canvas, cloth: Cloth) {

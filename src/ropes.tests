@@ -107,17 +107,17 @@ fn hung_alone(loops: [List<Resident>], garment: Garment, place: Place) -> (Canva
   var rig = rigging.bare
   for stops in loops { rig.add_loop(stops) }
   var frame = Canvas(layout.width, layout.height)
-  paint_garment(edit frame, garment, Cloth(rig, 0, place, place.spot))
+  paint_garment(edit frame, garment, Cloth(rig, 0, garment, place, place.spot))
   (frame, rig)
 }
 
-// The shapes that a garment can have on the usual ropes.
+// The shapes that a garment can have on the usual ropes. In 14 ticks, the breeze turns about.
 fn usual_shapes(garment: Garment) -> List<viewer.Shape> {
   rigging.usual.loops_of(garment.owner).flat_map(rope => {
     List.filled_by(49, spot => {
       var frame = Canvas(layout.width, layout.height)
       place = Place { strand: :upper, spot }
-      paint_garment(edit frame, garment, Cloth(rigging.usual, rope, place, spot))
+      paint_garment(edit frame, garment, Cloth(rigging.usual, rope, garment, place, 14 * spot))
       viewer.shape_of(frame, garment)
     })
   })
@@ -144,7 +144,9 @@ test "on any rope, a garment hangs clear of the walls, in as good a shape as on 
         (frame, rig) = hung_alone([[west, east]] + later, garment, place)
         shape = viewer.shape_of(frame, garment)
         expect 10 * shape.area >= 9 * least_area and shape.spread <= 1.1 * most_spread
-        expect viewer.is_hanging(frame, garment, viewer.rope_at(0, place, rig), steepest: 2)
+        hook = viewer.rope_at(0, place, rig)
+        expect viewer.is_hanging(frame, garment, hook, steepest: 2)
+          or viewer.is_on_hanger(frame, garment, hook)
         expect not viewer.has_paint_on_walls(frame)
       }
     }
@@ -164,7 +166,11 @@ test "on the usual ropes, every garment looks as it always did" {
   var frame = Canvas(layout.width, layout.height)
   for rope in rigging.usual.loops_of(garment.owner) {
     for peg in 0..98 {
-      paint_garment(edit frame, garment, Cloth(rigging.usual, rope, after_hauls(peg, 0), peg))
+      paint_garment(
+        edit frame,
+        garment,
+        Cloth(rigging.usual, rope, garment, after_hauls(peg, 0), peg),
+      )
     }
   }
 

@@ -131,6 +131,11 @@ pub fn is_hanging(frame: Canvas, garment: Garment, at: Point, steepest: Int = 1)
   false
 }
 
+// Says whether the garment hangs level, from a hanger that's pegged to the rope at a point.
+pub fn is_on_hanger(frame: Canvas, garment: Garment, at: Point) -> Bool {
+  color_at(frame, at) == 0xc98d4b and is_hanging(frame, garment, at + point(0.0, 14.0), steepest: 0)
+}
+
 // `area` counts the pixels of a garment's main color, and `spread` is their mean squared distance
 // from their middle. Stretching a garment adds to its spread, and moving or turning it doesn't.
 pub data Shape { area: Int, spread: F64 }
