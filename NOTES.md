@@ -1,12 +1,7 @@
 # Notes
 
 ## Open questions
-The neighbor named by `leftovers` is the *keeper*. The ticket gives them every note that fits, but two
-rules below forbid some, and the ticket doesn't lift them. So the rules are kept, and those notes are
-handed out as if there were no keeper.
-- Should the keeper get back the notes that they sent themselves? Rule 6 says no, so they don't.
-- With `pigeons 0`, should the keeper get notes from loops that no chain joins to them? Rule 9 says
-  no, so they don't, and a keeper on no loop gets nothing. With any pigeons, they do get them.
+None.
 
 ## Rules that must always hold
 These hold with no plan, and for every plan that's accepted.
@@ -56,9 +51,9 @@ These hold with no plan, and for every plan that's accepted.
   as going to the wrong one.
 - Someone on no loop sends nothing. They may still be given a pigeon's tile, and then owe a reply.
 - On the last evening, the notes that are still out are taken one at a time: first from the beaks,
-  then loop by loop, in the order of the pegs. Each goes to the keeper, if there is one, whatever
-  their temperament, so long as their wall has room and rules 6 and 9 allow it. It counts like any
-  other delivery.
+  then loop by loop, in the order of the pegs. Each goes to the *keeper*, whom `leftovers` names,
+  whatever their temperament, so long as their wall has room and rules 6 and 9 allow it. It counts
+  like any other delivery. There's no warning if the keeper gets nothing.
 - Any other last note is handed to its addressee, or if their wall is full, to the nearest neighbor
   with room, other than its sender. For a note on a loop, only those whom a chain of loops joins to
   its sender are considered, unless none of them can take it.
@@ -68,6 +63,7 @@ These hold with no plan, and for every plan that's accepted.
 - A garment hangs level, from a hanger, where its rope would stretch it more than its owner's usual
   loops do. That's between balconies over one storey apart for the sheet and the dress, and at a slope
   of over three storeys for the rest, or two for the socks if the rope falls toward the east.
+- A caption stays until there's news. Nonna "only wanted to dry her sheets" even if none is out.
 - A romance is traced to the first tile that either of the two supposed was from the other. If it was
   put down to the wrong sender, the gossip says "mistook", even if it went astray or came by pigeon.
 - The opening caption is "Ada loves Bruno, Lupe loves Milo, and Nonna has sheets to dry." if those two
