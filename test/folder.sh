@@ -38,3 +38,10 @@ ln -s linked frames
 interrupt rm frames
 test "$status" -eq 0
 diff -rq long linked
+
+# A frame that links to another file in the folder is replaced, and that file is left alone.
+echo mine > linked/kept
+ln -sf kept linked/frame-0000.ppm
+"$PROGRAM" --seed 2 --frames 5 --out linked > story
+cmp short/frame-0000.ppm linked/frame-0000.ppm
+test "$(cat linked/kept)" = mine
