@@ -9,16 +9,11 @@ import ./pigeon { Flight }
 import ./plans { Plan }
 import ./rigging { Loop }
 import ./roles { Role, Temperament }
+import ./turns { Queue, Turn }
 import ./wall { Tile }
 
 // In one tick, a loop moves by at most one spot.
 pub const ticks_per_day = 300
-
-// How long a loop stands still after each haul.
-const pause_ticks = 2
-
-// Nobody has more than this many turns booked on one loop.
-const most_turns = 4
 
 // Laundry that's within this many spots of a note seems to have come with it.
 const washing_nearby = 5
@@ -37,12 +32,6 @@ table shyness(temperament: Temperament) -> Int {
   :flirt                              => 60
   :dreamer or :sleuth or :grandmother => 240
 }
-
-// A turn at the rope, in which `who` hauls until the peg is at the spot.
-data Turn { who: Resident, peg: Int, spot: Int, not_before: Int }
-
-// Who has one loop, and who is waiting for it.
-type Queue { hauling: Turn? = none, waiting: List<Turn> = [], pause: Int = 0 }
 
 // `is_new_love` says that this was the tile that made the receiver fall for `supposed`.
 pub data Delivery {
@@ -80,7 +69,7 @@ pub fn Summer.new(seed: Int, plan: Plan = Plan.usual()) -> Summer {
     hearts: plan.roles.map(role => Heart(role)),
     flights: List.filled_by(plan.pigeons, bird => Flight.roosting(bird)),
     tick: 0,
-    queues: plan.rig.routes.map(_ => Queue {}),
+    queues: plan.rig.routes.map(_ => Queue()),
     rng: random.new(seed),
   }
 }
@@ -166,7 +155,7 @@ pub fn Summer.end(edit self, keeper: Resident? = none) -> List<Delivery> {
 
   for rope in 0..@yard.lines.size { @haul_into_sun(rope) }
 
-  @queues = @yard.lines.map(_ => Queue {})
+  @queues = @yard.lines.map(_ => Queue())
   @flights = List.filled_by(@flights.size, bird => Flight.roosting(bird))
   deliveries
 }
@@ -276,11 +265,11 @@ fn Summer.consider_writing(edit self, writer: Resident) -> Note? {
   to = letters.addressee(@yard.rig, @hearts[Int(writer)], @yard.walls[Int(writer)], edit @rng)
     else return none
   route = letters.route(@yard.rig, writer, to) else return none
-  if @queues[route.on].waiting.count(turn => turn.who == writer) >= most_turns { return none }
+  if @queues[route.on].has_most_turns(writer) { return none }
   peg = bare_peg_at(@yard.line(route.on), route.from_spot) else {
     // If there are pigeons, they'll steal what's in the way, sooner or later.
     if @yard.beaks.is_empty() {
-      @queues[route.on].fetch_bare_peg(@yard.line(route.on), writer, route.from_spot)
+      fetch_bare_peg(edit @queues[route.on], @yard.line(route.on), writer, route.from_spot)
     }
 
     return none
@@ -291,7 +280,7 @@ fn Summer.consider_writing(edit self, writer: Resident) -> Note? {
 
   @yard.send(writer, slot, to, route.on, peg)
   not_before = @tick + @rng.below(shyness(@heart(writer).role.temperament))
-  @queues[route.on].waiting.push(Turn { who: writer, peg, spot: route.to_spot, not_before })
+  @queues[route.on].book(Turn { who: writer, peg, spot: route.to_spot, not_before })
   if not @heart(writer).owed.is_empty() { @hearts[Int(writer)].replied() }
   @yard.note_on(:peg(route.on, peg))
 }
@@ -303,19 +292,19 @@ fn bare_peg_at(line: Line, spot: Int) -> Int? {
 }
 
 // Books a turn to haul the nearest bare peg to the spot, unless they're going to haul anyway.
-fn Queue.fetch_bare_peg(edit self, line: Line, who: Resident, spot: Int) {
-  if @hauling?.who == who or @waiting.any(turn => turn.who == who) { return }
+fn fetch_bare_peg(edit queue: Queue, line: Line, who: Resident, spot: Int) {
+  if queue.has_turn(who) { return }
   bare = List.filled_by(line.pegs.size, peg => peg).filter(peg => line.pegs[peg] is :bare)
   peg = bare.min_by(peg => (line.place(peg).spot - spot).abs()) else return
-  @waiting.push(Turn { who, peg, spot, not_before: 0 })
+  queue.book(Turn { who, peg, spot })
 }
 
 // Now and then, someone notices that their washing has been dragged out of the sun.
 fn Summer.consider_washing(edit self, item: rigging.Washing) {
   if not @rng.chance(if item.garment is :sheet | :underpants { 0.01 } else { 0.002 }) { return }
   if @yard.line(item.on).way_to(item.peg(), item.sunny_spot) is none { return }
-  turn = Turn { who: item.garment.owner, peg: item.peg(), spot: item.sunny_spot, not_before: 0 }
-  @queues[item.on].waiting.push_unique(turn)
+  turn = Turn { who: item.garment.owner, peg: item.peg(), spot: item.sunny_spot }
+  if not @queues[item.on].waiting.has(turn) { @queues[item.on].book(turn) }
 }
 
 fn Summer.work(edit self, rope: Loop) -> List<Delivery> {
@@ -324,25 +313,13 @@ fn Summer.work(edit self, rope: Loop) -> List<Delivery> {
     if other != rope { line.is_still((old @yard).line(other), @yard.line(other)) }
   }
 
-  edit queue = @queues[rope]
-  if queue.pause > 0 {
-    queue.pause -= 1
-    return []
-  }
-
-  if queue.hauling is none
-      and queue.waiting.find_where(turn => turn.not_before <= @tick) is some(at) {
-    queue.hauling = queue.waiting.remove(at)
-  }
-
-  turn = queue.hauling else return []
+  turn = @queues[rope].advance(@tick) else return []
   if @yard.line(rope).way_to(turn.peg, turn.spot) is some(way) {
     @yard.haul(rope, way)
     return []
   }
 
-  queue.hauling = none
-  queue.pause = pause_ticks
+  @queues[rope].finish_turn()
   var deliveries = @stop(rope, turn.who)
   if @make_room(rope, turn) is some(delivery) { deliveries.push(delivery) }
   deliveries
@@ -417,12 +394,6 @@ fn Summer.fly(edit self, bird: Bird) -> Delivery? {
   @flights[bird] = Flight { from: perch, to: pigeon.next_perch(@yard, bird, edit @rng), elapsed: 0 }
 
   delivery
-}
-
-// Nobody hauls for a note that has gone.
-fn Queue.forget(edit self, peg: Int) {
-  @waiting.retain(turn => turn.peg != peg)
-  if @hauling?.peg == peg { @hauling = none }
 }
 
 fn Summer.deliver(edit self, receiver: Resident, carrier: Carrier, hauler: Resident?) -> Delivery {

@@ -5,7 +5,7 @@ fn Summer.post(edit self, from: Resident, to: Resident) {
   route = letters.route(@yard.rig, from, to) else panic("the sender is on no loop")
   peg = @yard.line(route.on).peg_at(Place { strand: :upper, spot: route.from_spot })
   @yard.send(from, 40, to, route.on, peg)
-  @queues[Int(route.on)].waiting.push(Turn { who: from, peg, spot: route.to_spot, not_before: 0 })
+  @queues[route.on].book(Turn { who: from, peg, spot: route.to_spot })
 }
 
 // Works one loop, while nobody writes or tends their washing.
