@@ -82,6 +82,12 @@ pub fn Courtyard.wall(self, owner: Resident) -> read Wall { @walls[Int(owner)] }
 
 pub fn Courtyard.line(self, rope: Loop) -> read Line { @lines[rope] }
 
+// Each pigeon has its place in `beaks` all summer, whether or not it's carrying anything.
+pub fn Courtyard.has_pigeons(self) -> Bool { not @beaks.is_empty() }
+
+// Claims count the pigeons by this, so that a slip in `has_pigeons` can't change them too.
+pub spec fn Courtyard.pigeon_count(self) -> Int { @beaks.size }
+
 // Pries a tile from the sender's wall, and hangs it on a bare peg.
 pub fn Courtyard.send(edit self, from: Resident, slot: Slot, to: Resident, rope: Loop, peg: Int) {
   claim @line(rope).pegs[peg] is :note(note)

@@ -61,7 +61,7 @@ pub type Summer {
   }
 
 pub fn Summer.new(seed: Int, plan: Plan = Plan.usual()) -> Summer {
-  claim result.yard.rig == plan.rig and result.yard.beaks.size == plan.pigeons
+  claim result.yard.rig == plan.rig and result.yard.pigeon_count() == plan.pigeons
   claim every owner: Resident { result.heart(owner).role == plan.role(owner) }
 
   Summer {
@@ -163,7 +163,8 @@ pub fn Summer.end(edit self, keeper: Resident? = none) -> List<Delivery> {
 // If the keeper ends with room to spare, they were given every last note that they may have.
 spec fn respects_keeper(yard: Courtyard, got: Delivery, keeper: Resident?) -> Bool {
   if keeper is some(who) and yard.wall(who).has_room() and got.note.from != who {
-    got.receiver == who or yard.beaks.size == 0 and not yard.rig.joined_to(got.note.from).has(who)
+    got.receiver == who
+      or yard.pigeon_count() == 0 and not yard.rig.joined_to(got.note.from).has(who)
   }
 }
 
@@ -171,7 +172,7 @@ spec fn respects_keeper(yard: Courtyard, got: Delivery, keeper: Resident?) -> Bo
 // end up full, whoever the keeper is.
 spec fn respects_chains(yard: Courtyard, got: Delivery) -> Bool {
   joined = yard.rig.joined_to(got.note.from)
-  if yard.beaks.size == 0 and not joined.has(got.receiver) {
+  if yard.pigeon_count() == 0 and not joined.has(got.receiver) {
     every who in joined { who == got.note.from or not yard.wall(who).has_room() }
   }
 }
@@ -194,7 +195,7 @@ fn Summer.haul_into_sun(edit self, rope: Loop) {
 // of loops.
 fn Summer.can_keep(self, keeper: Resident, note: Note) -> Bool {
   @yard.can_receive(keeper, note)
-    and (not @yard.beaks.is_empty() or @yard.rig.joined_to(note.from).has(keeper))
+    and (@yard.has_pigeons() or @yard.rig.joined_to(note.from).has(keeper))
 }
 
 // A note on a loop stays among those who are joined to its sender, if any of them can take it.
@@ -268,7 +269,7 @@ fn Summer.consider_writing(edit self, writer: Resident) -> Note? {
   if @queues[route.on].has_most_turns(writer) { return none }
   peg = bare_peg_at(@yard.line(route.on), route.from_spot) else {
     // If there are pigeons, they'll steal what's in the way, sooner or later.
-    if @yard.beaks.is_empty() {
+    if not @yard.has_pigeons() {
       fetch_bare_peg(edit @queues[route.on], @yard.line(route.on), writer, route.from_spot)
     }
 
@@ -330,12 +331,13 @@ fn Summer.work(edit self, rope: Loop) -> List<Delivery> {
 // last note would be. Whoever used the last peg has booked a turn, so a full loop always gets here.
 fn Summer.make_room(edit self, rope: Loop, turn: Turn) -> Delivery? {
   claim courtyard.are_still(old @yard, @yard)
-  claim if not @yard.beaks.is_empty() { identical(self, old self) and result is none }
-  claim if @yard.beaks.is_empty() and (old @yard).line(rope).pegs.get(turn.peg) is some(:note(_)) {
+  claim if @yard.pigeon_count() > 0 { identical(self, old self) and result is none }
+  claim if @yard.pigeon_count() == 0
+      and (old @yard).line(rope).pegs.get(turn.peg) is some(:note(_)) {
     @yard.line(rope).pegs.has(:bare)
   }
 
-  if not @yard.beaks.is_empty() or @yard.line(rope).pegs.has(:bare) { return none }
+  if @yard.has_pigeons() or @yard.line(rope).pegs.has(:bare) { return none }
   carrier = Carrier.peg(rope, turn.peg)
   note = try @yard.note_on(carrier)
   receiver = @nearest_taker(note, @yard.rig.stops(rope)) else @last_receiver(note, carrier)
