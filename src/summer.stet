@@ -2,6 +2,7 @@
 import random { Rng }
 import ./cast { Resident }
 import ./courtyard { Bird, Carrier, Courtyard }
+import ./handout
 import ./heart { Clues, Heart }
 import ./letters
 import ./line { Line, Note, Place, Strand }
@@ -144,10 +145,10 @@ pub fn Summer.end(edit self, keeper: Resident? = none) -> List<Delivery> {
     }
 
     note = @yard.note_on(carrier) else panic("that carrier has a note")
-    receiver = if keeper is some(who) and @can_keep(who, note) {
+    receiver = if keeper is some(who) and handout.can_keep(@yard, who, note) {
       who
     } else {
-      @last_receiver(note, carrier)
+      handout.receiver(@yard, note, carrier)
     }
 
     deliveries.push(@deliver(receiver, carrier, none))
@@ -188,52 +189,6 @@ fn Summer.haul_into_sun(edit self, rope: Loop) {
 
   while washing.any(item => @yard.line(rope).place(item.peg()).spot != item.sunny_spot) {
     @yard.haul(rope, :out)
-  }
-}
-
-// Not even the keeper is given their own note. And with no pigeons, a tile never leaves its chain
-// of loops.
-fn Summer.can_keep(self, keeper: Resident, note: Note) -> Bool {
-  @yard.can_receive(keeper, note)
-    and (@yard.has_pigeons() or @yard.rig.joined_to(note.from).has(keeper))
-}
-
-// A note on a loop stays among those who are joined to its sender, if any of them can take it.
-fn Summer.last_receiver(self, note: Note, carrier: Carrier) -> Resident {
-  spec joined = @yard.rig.joined_to(note.from)
-  claim if carrier is :peg(_, _)
-      and joined.any(who => @yard.wall(who).has_room() and who != note.from) {
-    is_nearest_taker(@yard, note, joined, result)
-  } else {
-    is_nearest_taker(@yard, note, Resident.all, result)
-  }
-
-  if carrier is :peg(_, _)
-      and @nearest_taker(note, @yard.rig.joined_to(note.from)) is some(receiver) {
-    return receiver
-  }
-
-  @nearest_taker(note, Resident.all)
-    else panic("the walls have over 336 gaps, and the sender's never has most of them")
-}
-
-fn Summer.nearest_taker(self, note: Note, among: [Resident]) -> Resident? {
-  claim (result is not none) == among.any(who => @yard.wall(who).has_room() and who != note.from)
-  claim if result is some(receiver) { is_nearest_taker(@yard, note, among, receiver) }
-
-  among
-    .filter(resident => @yard.can_receive(resident, note))
-    .min_by(resident => resident.distance_to(note.to))
-}
-
-// A last note goes to its addressee, or if their wall is full, to the nearest who has room, other
-// than its sender.
-spec fn is_nearest_taker(yard: Courtyard, note: Note, among: [Resident], who: Resident) -> Bool {
-  among.has(who) and yard.wall(who).has_room() and who != note.from and every other in among {
-    if yard.wall(other).has_room() and other != note.from {
-      who.distance_to(note.to) <= other.distance_to(note.to)
-        and (other != note.to or who == note.to)
-    }
   }
 }
 
@@ -340,7 +295,8 @@ fn Summer.make_room(edit self, rope: Loop, turn: Turn) -> Delivery? {
   if @yard.has_pigeons() or @yard.line(rope).pegs.has(:bare) { return none }
   carrier = Carrier.peg(rope, turn.peg)
   note = try @yard.note_on(carrier)
-  receiver = @nearest_taker(note, @yard.rig.stops(rope)) else @last_receiver(note, carrier)
+  receiver = handout.nearest_taker(@yard, note, @yard.rig.stops(rope))
+    else handout.receiver(@yard, note, carrier)
   @deliver(receiver, carrier, turn.who)
 }
 
