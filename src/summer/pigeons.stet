@@ -1,0 +1,28 @@
+// Pigeons steal notes from the loops, and drop them on balconies.
+part of summer
+
+// Moves a pigeon on. Where it lands, it snatches a note or drops one, and then takes off again.
+fn Summer.fly(edit self, bird: Bird) -> Delivery? {
+  claim courtyard.are_still(old @yard, @yard)
+
+  @flights[bird].elapsed += 1
+  if @flights[bird].elapsed < pigeon.flight_ticks { return none }
+
+  perch = @flights[bird].to
+  held = @yard.note_on(:beak(bird))
+  var delivery: Delivery? = none
+  match perch {
+    :peg(rope, peg) if held is none and @yard.note_on(:peg(rope, peg)) is not none => {
+      @yard.snatch(bird, rope, peg)
+      @queues[rope].forget(peg)
+    }
+    :balcony(receiver) if held is some(note) and @yard.can_receive(receiver, note) => {
+      delivery = @deliver(receiver, :beak(bird), none)
+    }
+    else => {}
+  }
+
+  @flights[bird] = Flight { from: perch, to: pigeon.next_perch(@yard, bird, edit @rng), elapsed: 0 }
+
+  delivery
+}
