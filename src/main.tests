@@ -10,7 +10,7 @@ import ./cast { Resident }
 import ./diary { diary_until }
 import ./viewer { Hue }
 
-fn with_tool(scene: fn()) {
+pub fn with_tool(scene: fn()) {
   scenarios.run(main, autostart: false, files: [("a-file", "")], scene)
 }
 
@@ -171,7 +171,7 @@ test "a film that's cut short doesn't end with the last frame of an earlier one"
   })
 }
 
-fn frames_in(folder: Str) -> List<List<u8>?> {
+pub fn frames_in(folder: Str) -> List<List<u8>?> {
   List.filled_by(3, frame => read_file_bytes("{folder}/frame-{frame.zero_pad(4)}.ppm"))
 }
 
@@ -206,7 +206,7 @@ test "two runs that share a folder leave one of their films, whole" with scenari
   with_tool(() => check_concurrent("--days 1 --frames 2", "--days 2 --from-day 2 --frames 2"))
 }
 
-const usual_plan = """
+pub const usual_plan = """
   loop Ada Bruno Cleo Dario
   washing dress 26
   loop Dario Elio Fede Nonna
@@ -232,7 +232,7 @@ const usual_plan = """
 
   """
 
-fn run_plan(plan: [u8], arguments: Str) -> CommandResult {
+pub fn run_plan(plan: [u8], arguments: Str) -> CommandResult {
   write_file("yard.txt", plan)
   run_command("--plan yard.txt {arguments}")
 }
@@ -308,68 +308,6 @@ test "it shows who keeps the leftovers last" with scenarios {
   })
 }
 
-test "the usual plan tells the usual story" with scenarios {
-  story = """
-    Day 3: Nonna has had 1 pink tile. She only wanted to dry her sheets.
-    Day 9: Elio falls for Dario. It began when Elio got a tile that Dario meant for Fede.
-    Day 9: Gilda falls for Nonna. It began when Nonna mistook a tile from Ada for Gilda's.
-    Day 10: Uncle falls for Nonna. It began when Uncle mistook a tile from Gilda for Nonna's.
-
-    Wall of  Loves    Ada Bruno  Cleo Dario  Elio  Fede Nonna Gilda Uncle  Ines  Lupe  Milo  Pink
-    Ada      Bruno    271    24     2     .     .     .     .     .     .     .     .     .    20
-    Bruno    Ada       22   265     .     .     .     .     .     .     .     .     .     .    31
-    Cleo     -          .     4   285     4     .     .     .     .     .     .     .     .    27
-    Dario    -          .     .     4   254    10     4     1     .    11     .     .     1    27
-    Elio     Dario      .     .     .    14   271    15     .     .     1     .     .     .    27
-    Fede     -          .     .     .     8    12   273     .     1     .     .     .     .    27
-    Nonna    -          .     .     .     .     .     .   286     .     .     .     .     .    35
-    Gilda    Nonna      .     .     2     .     .     1     6   285     4     .     .     .    26
-    Uncle    Nonna      .     .     .    12     .     .     .     7   270     6     1     1    28
-    Ines     -          .     .     .     .     .     .     .     .     6   287     1     .    27
-    Lupe     Milo       .     .     .     1     .     .     .     .     .     .   264    30    24
-    Milo     Lupe       .     .     .     .     .     .     .     .     1     .    27   261    25
-
-    315 delivered, 78 to the wrong balcony, 65 put down to the wrong sender, 13 by pigeon.
-
-    """
-
-  with_tool(() => {
-    expect run_plan(usual_plan, "--days 10 --frames 1") == CommandResult { stdout: story }
-    expect run_command("--days 10 --frames 1 --out unplanned") == CommandResult { stdout: story }
-    is_same = frames_in("frames") == frames_in("unplanned")
-    expect is_same
-  })
-}
-
-test "if nobody on a loop has cause to write, nothing happens all summer" with scenarios {
-  story = """
-
-    Wall of  Loves    Ada Bruno  Cleo Dario  Elio  Fede Nonna Gilda Uncle  Ines  Lupe  Milo  Pink
-    Ada      Bruno    293     .     .     .     .     .     .     .     .     .     .     .    27
-    Bruno    Ada        .   293     .     .     .     .     .     .     .     .     .     .    27
-    Cleo     -          .     .   293     .     .     .     .     .     .     .     .     .    27
-    Dario    -          .     .     .   293     .     .     .     .     .     .     .     .    27
-    Elio     -          .     .     .     .   293     .     .     .     .     .     .     .    27
-    Fede     -          .     .     .     .     .   293     .     .     .     .     .     .    27
-    Nonna    -          .     .     .     .     .     .   293     .     .     .     .     .    27
-    Gilda    -          .     .     .     .     .     .     .   293     .     .     .     .    27
-    Uncle    -          .     .     .     .     .     .     .     .   293     .     .     .    27
-    Ines     Nonna      .     .     .     .     .     .     .     .     .   293     .     .    27
-    Lupe     Milo       .     .     .     .     .     .     .     .     .     .   293     .    27
-    Milo     Lupe       .     .     .     .     .     .     .     .     .     .     .   293    27
-
-    0 delivered, 0 to the wrong balcony, 0 put down to the wrong sender, 0 by pigeon.
-
-    """
-
-  with_tool(() => {
-    expect run_plan("loop Cleo Fede\nwashing dress 8\nInes sleuth Nonna\npigeons 6\n", "--frames 1")
-      == CommandResult { stdout: story }
-    expect run_plan("# a quiet summer\rloop Cleo Fede\rpigeons 0\r", "--frames 1")
-      == CommandResult { stdout: story.replace("Ines     Nonna", "Ines     -    ") }
-  })
-}
-
 test "a mistake in a plan is reported by its line, and nothing is made or removed" with scenarios {
   (plan, complaint) = each(
     (
@@ -425,144 +363,6 @@ test "a plan's first frame is of that plan, under its own caption" with scenario
     season = summer.Summer(1, plans.parse("loop Cleo Milo"))
     is_same = saved_frame(0) == picture.paint(season, 0.0, "Day 1", "Summer begins.")
     expect is_same
-  })
-}
-
-test "Ada keeps the leftovers of the usual summer" with scenarios {
-  story = """
-    Day 3: Nonna has had 1 pink tile. She only wanted to dry her sheets.
-    Day 9: Elio falls for Dario. It began when Elio got a tile that Dario meant for Fede.
-    Day 9: Gilda falls for Nonna. It began when Nonna mistook a tile from Ada for Gilda's.
-    Day 10: Uncle falls for Nonna. It began when Uncle mistook a tile from Gilda for Nonna's.
-    Day 14: Fede falls for Nonna. It began when Nonna got a tile that Fede meant for Dario.
-    Day 15: Cleo falls for Ada. It began when Cleo mistook a tile from Bruno for Ada's.
-    Day 18: Nonna has had 25 pink tiles. She only wanted to dry her sheets.
-    Day 19: Ines falls for Uncle. It began when Ines mistook a tile from Nonna for Uncle's.
-    Day 27: Dario falls for Cleo. It began when Dario got a tile that Cleo meant for Ada.
-    Day 27: Cleo falls for Dario. It began when Dario got a tile that Cleo meant for Ada.
-    Day 29: Nonna has had 50 pink tiles. She only wanted to dry her sheets.
-    Day 38: Nonna has had 75 pink tiles. She only wanted to dry her sheets.
-    Day 47: Nonna has had 100 pink tiles. She only wanted to dry her sheets.
-    Day 55: Nonna has had 125 pink tiles. She only wanted to dry her sheets.
-
-    Wall of  Loves    Ada Bruno  Cleo Dario  Elio  Fede Nonna Gilda Uncle  Ines  Lupe  Milo  Pink
-    Ada      Bruno    112   154     6     7     1     3     .     6     8     5     .     .    23
-    Bruno    Ada      167   109    13     2     .     1     .     2     1     1     .     .     9
-    Cleo     Dario      9    22   136   123     4     2     .     .     4     1     .     .    15
-    Dario    Cleo       4     5   119     .    36    30    13     3    48     4     1     5    36
-    Elio     Dario      .     .     4    48   172    55     4     4     3     4     .     .    18
-    Fede     Nonna      1     1     2    33    69   173    11     5     1     6     .     .    10
-    Nonna    -          .     .     .     .     .     .   185     .     1     .     .     .   161
-    Gilda    Nonna      .     .     6     8     7    15    46   157    58    48     .     .     .
-    Uncle    Nonna      .     .     2    60     .     8    15    75    99    62     5    14     6
-    Ines     Uncle      .     .     4     4     4     5    18    36    66   162     2     .    16
-    Lupe     Milo       .     1     .     5     .     .     .     .     1     .    89   194    17
-    Milo     Lupe       .     1     1     3     .     1     1     5     3     .   196    80    13
-
-    2,951 delivered, 996 to the wrong balcony, 928 put down to the wrong sender, 212 by pigeon.
-
-    """
-
-  with_tool(() => {
-    expect run_plan("leftovers Ada\n", "--seed 1 --days 60 --frames 1")
-      == CommandResult { stdout: story }
-  })
-}
-
-test "Uncle keeps the leftovers of three days" with scenarios {
-  story = """
-    Day 3: Nonna has had 1 pink tile. She only wanted to dry her sheets.
-
-    Wall of  Loves    Ada Bruno  Cleo Dario  Elio  Fede Nonna Gilda Uncle  Ines  Lupe  Milo  Pink
-    Ada      Bruno    288     7     .     .     .     .     .     .     .     .     .     .    24
-    Bruno    Ada        5   284     .     .     .     .     .     .     .     .     .     .    28
-    Cleo     -          .     2   292     .     .     .     .     .     .     .     .     .    27
-    Dario    -          .     .     .   287     1     2     .     .     .     .     .     .    27
-    Elio     -          .     .     .     1   291     2     .     .     .     .     .     .    27
-    Fede     -          .     .     .     4     .   289     .     .     .     .     .     .    27
-    Nonna    -          .     .     .     .     .     .   292     .     .     .     .     .    28
-    Gilda    -          .     .     .     .     .     .     1   292     .     .     .     .    27
-    Uncle    -          .     .     1     1     1     .     .     1   293     .     .     .    28
-    Ines     -          .     .     .     .     .     .     .     .     .   293     .     .    27
-    Lupe     Milo       .     .     .     .     .     .     .     .     .     .   285    11    26
-    Milo     Lupe       .     .     .     .     .     .     .     .     .     .     8   282    28
-
-    62 delivered, 12 to the wrong balcony, 5 put down to the wrong sender, 3 by pigeon.
-
-    """
-
-  with_tool(() => {
-    expect run_plan("leftovers Uncle\n", "--seed 1 --days 3 --frames 1")
-      == CommandResult { stdout: story }
-  })
-}
-
-test "Nonna keeps the leftovers, until her wall is full" with scenarios {
-  story = """
-    Day 1: Nonna has had 1 pink tile. She only wanted to dry her sheets.
-    Day 8: Gilda falls for Nonna. It began when Nonna mistook a tile from Milo for Gilda's.
-    Day 15: Cleo falls for Dario. It began when Dario got a tile that Cleo meant for Bruno.
-    Day 16: Ines falls for Uncle. It began when Uncle got a tile that Ines meant for Gilda.
-    Day 17: Uncle falls for Nonna. It began when Uncle mistook a tile from Gilda for Nonna's.
-    Day 19: Fede falls for Dario. It began when Dario wrote to Fede.
-    Day 19: Elio falls for Fede. It began when Elio got a tile that Fede meant for Dario.
-    Day 20: Dario falls for Cleo. It began when Dario got a tile that Cleo meant for Bruno.
-    Day 22: Nonna has had 25 pink tiles. She only wanted to dry her sheets.
-    Day 30: Nonna has had 50 pink tiles. She only wanted to dry her sheets.
-    Day 38: Nonna has had 75 pink tiles. She only wanted to dry her sheets.
-    Day 50: Nonna has had 100 pink tiles. She only wanted to dry her sheets.
-    Day 53: Dario falls for Elio. It began when Elio got a tile that Dario meant for Fede.
-    Day 56: Dario falls for Cleo. It began when Dario got a tile that Cleo meant for Bruno.
-    Day 58: Nonna has had 125 pink tiles. She only wanted to dry her sheets.
-
-    Wall of  Loves    Ada Bruno  Cleo Dario  Elio  Fede Nonna Gilda Uncle  Ines  Lupe  Milo  Pink
-    Ada      Bruno    102   171     9     4     1     .     1     1     2     1     .     .    15
-    Bruno    Ada      180    87    11     4     3     3     .     4     1     .     .     1    13
-    Cleo     Dario      7    28   141   131     1     4     .     .     3     1     1     1     3
-    Dario    Cleo       4     4   115     .    41    35     5     5    40     4     1     3    49
-    Elio     Fede       .     1     3    61   154    55    11     7     6     1     .     .    14
-    Fede     Dario      .     .     2    30    75   168    10     8     3     3     .     .    11
-    Nonna    -          .     .     3     .     1     .   182     .     .     .     .     1   161
-    Gilda    Nonna      .     1     1     8     5    14    59   165    47    47     1     .     .
-    Uncle    Nonna      .     .     3    45     4     4    12    66   128    63     3     6    14
-    Ines     Uncle      .     .     2     5     6     6    12    37    59   172     .     .    10
-    Lupe     Milo       .     1     2     3     2     1     .     .     1     1   102   178    20
-    Milo     Lupe       .     .     1     2     .     3     1     .     3     .   185   103    14
-
-    2,898 delivered, 974 to the wrong balcony, 926 put down to the wrong sender, 221 by pigeon.
-
-    """
-
-  with_tool(() => {
-    expect run_plan("leftovers Nonna\n", "--seed 45 --days 60 --frames 1")
-      == CommandResult { stdout: story }
-  })
-}
-
-test "Uncle keeps the few leftovers of a quiet summer" with scenarios {
-  story = """
-
-    Wall of  Loves    Ada Bruno  Cleo Dario  Elio  Fede Nonna Gilda Uncle  Ines  Lupe  Milo  Pink
-    Ada      Bruno    286     7     .     .     .     .     .     .     .     .     .     .    28
-    Bruno    Ada        7   286     .     .     .     .     .     .     .     .     .     .    26
-    Cleo     -          .     .   293     .     .     .     .     .     .     .     .     .    27
-    Dario    -          .     .     .   293     .     .     .     .     .     .     .     .    27
-    Elio     -          .     .     .     .   293     .     .     .     .     .     .     .    27
-    Fede     -          .     .     .     .     .   293     .     .     .     .     .     .    27
-    Nonna    -          .     .     .     .     .     .   293     .     .     .     .     .    27
-    Gilda    -          .     .     .     .     .     .     .   293     .     .     .     .    27
-    Uncle    -          .     .     .     .     .     .     .     .   292     1     .     .    27
-    Ines     -          .     .     .     .     .     .     .     .     1   292     .     1    27
-    Lupe     Milo       .     .     .     .     .     .     .     .     .     .   286     8    23
-    Milo     Lupe       .     .     .     .     .     .     .     .     .     .     7   284    31
-
-    37 delivered, 2 to the wrong balcony, 0 put down to the wrong sender, 1 by pigeon.
-
-    """
-
-  with_tool(() => {
-    expect run_plan("leftovers Uncle\n", "--seed 11 --days 3 --frames 1")
-      == CommandResult { stdout: story }
   })
 }
 
@@ -653,137 +453,6 @@ test "whenever a run's folder is replaced, it keeps to the one that it began wit
       expect result.stderr.starts_with("laundry: \"frames\" was moved or removed during the run")
         or not had_begun and result.stderr == "laundry: \"frames\": no such file or folder\n"
     }
-  })
-}
-
-test "the gossip of seed 45 explains each romance" with scenarios {
-  story = """
-    Day 1: Nonna has had 1 pink tile. She only wanted to dry her sheets.
-    Day 8: Gilda falls for Nonna. It began when Nonna mistook a tile from Milo for Gilda's.
-    Day 15: Cleo falls for Dario. It began when Dario got a tile that Cleo meant for Bruno.
-    Day 16: Ines falls for Uncle. It began when Uncle got a tile that Ines meant for Gilda.
-    Day 17: Uncle falls for Nonna. It began when Uncle mistook a tile from Gilda for Nonna's.
-    Day 19: Fede falls for Dario. It began when Dario wrote to Fede.
-    Day 19: Elio falls for Fede. It began when Elio got a tile that Fede meant for Dario.
-    Day 20: Dario falls for Cleo. It began when Dario got a tile that Cleo meant for Bruno.
-
-    Wall of  Loves    Ada Bruno  Cleo Dario  Elio  Fede Nonna Gilda Uncle  Ines  Lupe  Milo  Pink
-    Ada      Bruno    229    55     .     .     .     .     1     .     1     .     .     .    27
-    Bruno    Ada       62   225     .     1     .     .     .     1     .     .     .     .    21
-    Cleo     Dario      1     8   251    44     .     .     .     .     1     .     1     .    26
-    Dario    Cleo       1     3    42   211     6    13     .     3     6     .     .     .    29
-    Elio     Fede       .     1     .    12   267    15     1     1     1     .     .     .    28
-    Fede     Dario      .     .     .    10    18   263     1     1     1     .     .     .    27
-    Nonna    -          .     .     .     .     .     .   273     1     .     .     .     .    47
-    Gilda    Nonna      .     .     .     3     1     1    16   266    12     5     1     .    17
-    Uncle    Nonna      .     .     .     8     .     1     .    14   255    20     1     2    29
-    Ines     Uncle      .     .     .     1     .     .     1     6    15   268     .     .    28
-    Lupe     Milo       .     1     .     1     1     .     .     .     1     .   227    59    28
-    Milo     Lupe       .     .     .     2     .     .     .     .     .     .    63   232    17
-
-    727 delivered, 192 to the wrong balcony, 183 put down to the wrong sender, 39 by pigeon.
-
-    """
-
-  with_tool(() => {
-    expect run_command("--seed 45 --days 20 --frames 1") == CommandResult { stdout: story }
-  })
-}
-
-test "the gossip of seed 4 explains each romance" with scenarios {
-  story = """
-    Day 2: Nonna has had 1 pink tile. She only wanted to dry her sheets.
-    Day 12: Uncle falls for Milo. It began when Uncle got a tile that Milo meant for Lupe.
-    Day 13: Cleo falls for Ada. It began when Cleo mistook a tile from Bruno for Ada's.
-    Day 14: Dario falls for Uncle. It began when Dario got a tile that Uncle meant for Milo.
-    Day 15: Dario falls for Cleo. It began when Dario got a tile that Cleo meant for Ada.
-    Day 19: Elio falls for Fede. It began when Fede mistook a tile from Nonna for Elio's.
-    Day 21: Fede falls for Nonna. It began when Nonna got a tile that Fede meant for Dario.
-    Day 23: Gilda falls for Nonna. It began when Nonna mistook a tile from Bruno for Gilda's.
-    Day 27: Nonna has had 25 pink tiles. She only wanted to dry her sheets.
-
-    Wall of  Loves    Ada Bruno  Cleo Dario  Elio  Fede Nonna Gilda Uncle  Ines  Lupe  Milo  Pink
-    Ada      Bruno    192    89     3     3     .     .     1     .     .     .     .     .    22
-    Bruno    Ada       95   192     .     .     .     .     1     .     1     .     .     .    22
-    Cleo     Ada        4    10   222    73     1     1     .     1     1     .     .     .    15
-    Dario    Cleo       .     .    67   101    20    14     3     2    64     .     3     3    35
-    Elio     Fede       .     1     1    17   248    22     1     1     1     .     .     .    26
-    Fede     Nonna      2     1     .    20    23   248     4     1     1     .     .     1    23
-    Nonna    -          .     .     .     .     .     2   257     .     2     .     .     .    63
-    Gilda    Nonna      .     .     .     3     1     3    18   271     8     3     2     1    19
-    Uncle    Milo       .     .     .    69     .     3     5    15   204     9     3     8    23
-    Ines     -          .     .     .     2     .     .     3     1     7   281     .     .    28
-    Lupe     Milo       .     .     .     3     .     .     .     1     2     .   188    87    23
-    Milo     Lupe       .     .     .     2     .     .     .     .     2     .    97   193    25
-
-    1,209 delivered, 347 to the wrong balcony, 325 put down to the wrong sender, 69 by pigeon.
-
-    """
-
-  with_tool(() => {
-    expect run_command("--seed 4 --days 30 --frames 1") == CommandResult { stdout: story }
-  })
-}
-
-test "the gossip of seed 11 explains each romance" with scenarios {
-  story = """
-    Day 5: Nonna has had 1 pink tile. She only wanted to dry her sheets.
-    Day 14: Elio falls for Dario. It began when a pigeon gave Elio a tile that Dario meant for Ada.
-    Day 15: Fede falls for Dario. It began when Fede mistook a tile from Elio for Dario's.
-    Day 16: Uncle falls for Dario. It began when Dario got a tile that Uncle meant for Milo.
-    Day 17: Cleo falls for Ada. It began when Cleo mistook a tile from Bruno for Ada's.
-    Day 18: Gilda falls for Nonna. It began when Nonna mistook a tile from Lupe for Gilda's.
-    Day 20: Dario falls for Uncle. It began when Dario got a tile that Uncle meant for Milo.
-
-    Wall of  Loves    Ada Bruno  Cleo Dario  Elio  Fede Nonna Gilda Uncle  Ines  Lupe  Milo  Pink
-    Ada      Bruno    224    65     1     1     .     .     .     .     .     .     .     .    24
-    Bruno    Ada       66   219     1     1     .     .     .     .     1     .     .     .    23
-    Cleo     Ada        1     9   257    24     .     .     .     1     1     .     .     1    29
-    Dario    Uncle      1     .    31   201    13    14     1     1    41     .     1     1    28
-    Elio     Dario      .     .     1    14   268     6     1     .     .     .     .     .    28
-    Fede     Dario      .     .     .    11    10   272     1     .     1     1     .     .    23
-    Nonna    -          .     .     .     .     .     .   280     1     .     .     .     .    41
-    Gilda    Nonna      .     .     .     1     1     1     8   281     4     2     .     .    25
-    Uncle    Dario      .     .     1    37     .     .     2     7   232    11     3     6    30
-    Ines     -          .     .     .     1     .     .     .     2    11   279     .     1    27
-    Lupe     Milo       .     .     .     1     1     .     .     .     2     .   229    59    17
-    Milo     Lupe       1     .     1     1     .     .     .     .     .     .    60   225    29
-
-    683 delivered, 201 to the wrong balcony, 172 put down to the wrong sender, 38 by pigeon.
-
-    """
-
-  with_tool(() => {
-    expect run_command("--seed 11 --days 20 --frames 1") == CommandResult { stdout: story }
-  })
-}
-
-test "with one pigeon, the plan that jams with none goes as it always did" with scenarios {
-  story = """
-    Day 3: Nonna has had 1 pink tile. She only wanted to dry her sheets.
-    Day 58: Cleo falls for Ada. It began when Cleo mistook a tile from Bruno for Ada's.
-
-    Wall of  Loves    Ada Bruno  Cleo Dario  Elio  Fede Nonna Gilda Uncle  Ines  Lupe  Milo  Pink
-    Ada      Bruno     73   196    15     .     .     .     .     .     .     .     .     .    26
-    Bruno    Ada      215    77     5     .     .     .     .     .     .     .     .     .    15
-    Cleo     Ada        3    20   260     .     .     .     .     .     .     .     .     .    37
-    Dario    -          .     .     1   293     .     .     .     .     .     .     .     .    27
-    Elio     -          .     .     2     .   293     .     .     .     .     .     .     .    27
-    Fede     -          1     .     1     .     .   293     .     .     .     .     .     .    27
-    Nonna    -          1     .     .     .     .     .   293     .     .     .     .     .    30
-    Gilda    -          .     .     1     .     .     .     .   293     .     .     .     .    27
-    Uncle    -          .     .     3     .     .     .     .     .   293     .     .     .    27
-    Ines     -          .     .     2     .     .     .     .     .     .   293     .     .    27
-    Lupe     Milo       .     .     1     .     .     .     .     .     .     .   293     .    27
-    Milo     Lupe       .     .     2     .     .     .     .     .     .     .     .   293    27
-
-    628 delivered, 56 to the wrong balcony, 45 put down to the wrong sender, 24 by pigeon.
-
-    """
-
-  with_tool(() => {
-    expect run_plan("loop Ada Bruno Cleo\npigeons 1\n", "--seed 3 --frames 1")
-      == CommandResult { stdout: story }
   })
 }
 
