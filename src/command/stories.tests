@@ -1,6 +1,7 @@
 // Whole summers, compared with records of what they print. The records are in stories/.
 import server/scenarios { CommandResult, run_command }
-import ../main { frames_in, run_plan, usual_plan, with_tool }
+import ../main { frames_in, run_plan, with_tool }
+import ./planning { usual_plan }
 
 const records = embed "stories/"
 
