@@ -8,12 +8,15 @@ pub fn with_tool(scene: fn()) {
   scenarios.run(main, autostart: false, files: [("a-file", "")], scene)
 }
 
+pub fn frame_path(folder: Str, frame: Int) -> Text { "{folder}/frame-{frame.zero_pad(4)}.ppm" }
+
 pub fn saved_frame(frame: Int) -> Canvas {
-  viewer.from_ppm(read_file_bytes("frames/frame-{frame.zero_pad(4)}.ppm") else panic("no frame"))
+  viewer.from_ppm(read_file_bytes(frame_path("frames", frame)) else panic("no frame"))
 }
 
+// No test saves more than three frames.
 pub fn frames_in(folder: Str) -> List<List<u8>?> {
-  List.filled_by(3, frame => read_file_bytes("{folder}/frame-{frame.zero_pad(4)}.ppm"))
+  List.filled_by(3, frame => read_file_bytes(frame_path(folder, frame)))
 }
 
 pub fn run_plan(plan: [u8], arguments: Str) -> CommandResult {

@@ -6,17 +6,7 @@ import ../picture
 import ../plans
 import ../summer
 
-pub const usual_plan = """
-  loop Ada Bruno Cleo Dario
-  washing dress 26
-  loop Dario Elio Fede Nonna
-  washing sheet 42
-  washing shirt 5
-  loop Nonna Gilda Uncle Ines
-  washing sheet 11
-  washing underpants 39
-  loop Lupe Milo Uncle Dario
-  washing socks 10
+const usual_cast = """
   Ada faithful Bruno
   Bruno faithful Ada
   Cleo dreamer
@@ -28,6 +18,20 @@ pub const usual_plan = """
   Ines sleuth
   Lupe faithful Milo
   Milo faithful Lupe
+  """
+
+pub const usual_plan = """
+  loop Ada Bruno Cleo Dario
+  washing dress 26
+  loop Dario Elio Fede Nonna
+  washing sheet 42
+  washing shirt 5
+  loop Nonna Gilda Uncle Ines
+  washing sheet 11
+  washing underpants 39
+  loop Lupe Milo Uncle Dario
+  washing socks 10
+  {usual_cast}
   pigeons 2
 
   """
@@ -46,22 +50,16 @@ fn has_folder(path: Path) -> Bool {
 test "it shows the whole plan in force, and makes no frames" with scenarios {
   plan = "# Uncle gets ideas\npigeons 0\nUncle  flirt Nonna\n\nloop Uncle Gilda Nonna\n  washing underpants 32\n"
     + "Ada dreamer\nwashing sheet 0\nloop Milo\tCleo\nCleo faithful Milo"
+  recast = usual_cast
+    .replace("Ada faithful Bruno", "Ada dreamer")
+    .replace("Cleo dreamer", "Cleo faithful Milo")
+    .replace("Uncle dreamer", "Uncle flirt Nonna")
   shown = """
     loop Uncle Gilda Nonna
     washing underpants 32
     washing sheet 0
     loop Milo Cleo
-    Ada dreamer
-    Bruno faithful Ada
-    Cleo faithful Milo
-    Dario flirt
-    Elio sleuth
-    Fede dreamer
-    Gilda dreamer
-    Uncle flirt Nonna
-    Ines sleuth
-    Lupe faithful Milo
-    Milo faithful Lupe
+    {recast}
     pigeons 0
 
     """
@@ -79,48 +77,14 @@ test "it shows the whole plan in force, and makes no frames" with scenarios {
 
 test "it shows who keeps the leftovers last" with scenarios {
   plan = "# Milo takes in the washing\nleftovers  Milo\nloop Lupe Milo Uncle\nwashing socks 10\npigeons 1\n"
-  shown = """
-    loop Lupe Milo Uncle
-    washing socks 10
-    Ada faithful Bruno
-    Bruno faithful Ada
-    Cleo dreamer
-    Dario flirt
-    Elio sleuth
-    Fede dreamer
-    Gilda dreamer
-    Uncle dreamer
-    Ines sleuth
-    Lupe faithful Milo
-    Milo faithful Lupe
-    pigeons 1
-    leftovers Milo
-
-    """
-
+  shown = "loop Lupe Milo Uncle\nwashing socks 10\n{usual_cast}\npigeons 1\nleftovers Milo\n"
   with_tool(() => {
     expect run_plan(plan, "--show-plan") == CommandResult { stdout: shown }
   })
 }
 
 test "a plan whose lines end with CR alone is read, even after a comment" with scenarios {
-  shown = """
-    loop Ada Bruno
-    Ada faithful Bruno
-    Bruno faithful Ada
-    Cleo dreamer
-    Dario flirt
-    Elio sleuth
-    Fede dreamer
-    Gilda dreamer
-    Uncle dreamer
-    Ines sleuth
-    Lupe faithful Milo
-    Milo faithful Lupe
-    pigeons 0
-
-    """
-
+  shown = "loop Ada Bruno\n{usual_cast}\npigeons 0\n"
   with_tool(() => {
     expect run_plan("# hello\rloop Ada Bruno\rpigeons 0\r", "--show-plan")
       == CommandResult { stdout: shown }

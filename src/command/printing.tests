@@ -1,5 +1,5 @@
 // The gossip, the account and the frames all tell of the same summer.
-import server/scenarios { run_command }
+import server/scenarios { CommandResult, run_command }
 import ../canvas { Canvas }
 import ../cast { Resident }
 import ../diary { diary_until }
@@ -7,6 +7,17 @@ import ../gossip { Gossip }
 import ../main { frames_in, run_plan, saved_frame, with_tool }
 import ../picture
 import ../viewer { Hue }
+
+// What a run prints. The account's heading and rows have one space between their words.
+data Printout { news: List<Text>, heading: Text, rows: List<Text>, totals: Text }
+
+// A blank line comes before the account, and another after it.
+fn Printout.new(result: CommandResult) -> Printout {
+  [news, account, [totals]] = result.stdout.lines().split_where(line => line.is_empty())
+    else panic("a run prints the news, an account and a line of totals")
+  lines = account.map(line => line.words().list().join(" "))
+  Printout { news: news.map(line => "{line}"), heading: lines[0], rows: lines[1..], totals }
+}
 
 // Writes a wall's row of the account, from the picture alone.
 fn row_seen(frame: Canvas, owner: Resident) -> Text {
@@ -30,12 +41,11 @@ test "it prints the gossip, and then an account of the walls" with scenarios {
 test "the account says what the last frame shows" with scenarios {
   arguments = each("--days 1", "--seed 2 --days 12", "--seed 3", "--seed -4 --days 400")
   with_tool(() => {
-    printed = run_command("{arguments} --frames 2").stdout
-    rows = printed.lines().last_items(15)[..13].map(row => row.words().list().join(" "))
+    printed = Printout(run_command("{arguments} --frames 2"))
     last = saved_frame(1)
-    expect rows[0]
+    expect printed.heading
       == "Wall of Loves Ada Bruno Cleo Dario Elio Fede Nonna Gilda Uncle Ines Lupe Milo Pink"
-    expect rows[1..] == Resident.all.map(owner => row_seen(last, owner))
+    expect printed.rows == Resident.all.map(owner => row_seen(last, owner))
     expect Resident.all.sum(owner => viewer.hues_in_wall(last, owner).size) == 3840
   })
 }
@@ -56,9 +66,9 @@ test "each piece of gossip has its own day, and the totals count every delivery"
 
   schedule = each("--frames 1", "--frames 3 --from-day 29")
   with_tool(() => {
-    lines = run_command("--seed {seed} --days 30 {schedule}").stdout.lines().map(line => "{line}")
-    expect news.size >= 5 and lines[..lines.size - 16] == news
-    expect lines.last() == totals
+    printed = Printout(run_command("--seed {seed} --days 30 {schedule}"))
+    expect news.size >= 5 and printed.news == news
+    expect printed.totals == totals
   })
 }
 
@@ -79,19 +89,14 @@ test "each saved frame shows its own moment, under the date and the latest gossi
 
 test "the gossip, the account and the last frame show a keeper who falls in love" with scenarios {
   with_tool(() => {
-    without = run_command("--seed 4 --days 20 --frames 3 --out without").stdout
-      .lines()
-      .map(line => "{line}")
-    kept = run_plan("leftovers Ines", "--seed 4 --days 20 --frames 3").stdout
-      .lines()
-      .map(line => "{line}")
-    expect kept[..kept.size - 16]
-      == without[..without.size - 16]
+    without = Printout(run_command("--seed 4 --days 20 --frames 3 --out without"))
+    kept = Printout(run_plan("leftovers Ines", "--seed 4 --days 20 --frames 3"))
+    expect kept.news
+      == without.news
         + ["Day 20: Ines falls for Uncle. It began when Ines mistook a tile from Milo for Uncle's."]
 
     last = saved_frame(2)
-    expect kept.last_items(14)[..12].map(row => row.words().list().join(" "))
-      == Resident.all.map(owner => row_seen(last, owner))
+    expect kept.rows == Resident.all.map(owner => row_seen(last, owner))
     expect viewer.sweetheart_of(last, :ines) == :uncle
 
     is_same_until_then = frames_in("frames")[..2] == frames_in("without")[..2]
@@ -101,11 +106,12 @@ test "the gossip, the account and the last frame show a keeper who falls in love
 
 test "with no pigeons, notes are still being delivered late in the summer" with scenarios {
   set_time_limit(120s)
-  (rope, seed) = each(("loop Ada Bruno Cleo", 3), ("loop Ada Gilda", 33))
+  (stops, seed) = each(("Ada Bruno Cleo", 3), ("Ada Gilda", 33))
   with_tool(() => {
     totals = [30, 60, 150, 400].map(days => {
-      story = run_plan("{rope}\npigeons 0\n", "--seed {seed} --days {days} --frames 1").stdout
-      story.lines().last()?.cut(' ').0.replace(",", "").to_int() else panic("there's no total")
+      printed =
+        Printout(run_plan("loop {stops}\npigeons 0\n", "--seed {seed} --days {days} --frames 1"))
+      printed.totals.cut(' ').0.replace(",", "").to_int() else panic("there's no total")
     })
 
     expect totals[0] < totals[1] < totals[2] < totals[3]

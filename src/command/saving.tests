@@ -6,12 +6,11 @@ import server/scenarios {
   CommandResult, check_concurrent, main_host, read_file, read_file_bytes, run_command,
   start_command, write_file,
 }
-import ../main { frames_in, with_tool }
+import ../main { frame_path, frames_in, with_tool }
 
-fn write_film(name: Str) {
-  for frame in 0..2 {
-    write_file("frames/frame-{frame.zero_pad(4)}.ppm", "{name} {frame}")
-  }
+// Stands in for another run. Each frame has just the film's name and its own number.
+fn write_film(name: Str, frames: Int) {
+  for frame in 0..frames { write_file(frame_path("frames", frame), "{name} {frame}") }
 }
 
 test "it saves numbered PPM frames, in ./frames unless it's told otherwise" with scenarios {
@@ -58,10 +57,7 @@ test "it removes nothing but frames" with scenarios {
 
 test "it leaves an earlier film alone if one of its frames is read-only" with scenarios {
   with_tool(() => {
-    for frame in 0..3 {
-      write_file("frames/frame-{frame.zero_pad(4)}.ppm", "earlier {frame}")
-    }
-
+    write_film("earlier", frames: 3)
     earlier = frames_in("frames")
     main_host().edit_disk(disk => {
       with Fs, Disk, FileInfo, FileControl = edit disk {
@@ -100,10 +96,7 @@ test "however a run is stopped, the folder has the start of one film, and no mor
   set_time_limit(120s)
   with_tool(() => {
     expect run_command("--days 1 --frames 3 --out new").exit_code == 0
-    for frame in 0..3 {
-      write_file("frames/frame-{frame.zero_pad(4)}.ppm", "earlier {frame}")
-    }
-
+    write_film("earlier", frames: 3)
     (earlier, new) = (frames_in("frames"), frames_in("new"))
 
     result = simulate(except: [:power_loss], () => run_command("--days 1 --frames 3"))
@@ -130,7 +123,7 @@ test "whenever a run's folder is replaced, it keeps to the one that it began wit
   is_renamed = each(true, false)
   operation = each(1..=60)
   with_tool(() => {
-    write_film("earlier")
+    write_film("earlier", frames: 2)
     earlier = frames_in("frames")
     (result, swapped) = sim.pause_at_file_operation(
       operation,
@@ -143,7 +136,7 @@ test "whenever a run's folder is replaced, it keeps to the one that it began wit
           if is_renamed { io.rename("frames", "old") } else { io.remove_tree("frames") }
         })
 
-        write_film("next")
+        write_film("next", frames: 2)
         (had_begun, taken, frames_in("frames"))
       },
     )
