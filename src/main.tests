@@ -32,3 +32,10 @@ test "it refuses a schedule that makes no sense" with scenarios {
     expect result.stderr.contains(arguments.cut(' ').0)
   })
 }
+
+test "it refuses a first frame that's after the last day" with scenarios {
+  with_tool(() => {
+    result = run_command("--days 5 --from-day 6")
+    expect result.exit_code == 2 and result.stdout == "" and result.stderr.contains("--from-day")
+  })
+}

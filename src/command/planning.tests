@@ -83,6 +83,19 @@ test "it shows who keeps the leftovers last" with scenarios {
   })
 }
 
+test "it shows a plan tidily, whatever its spacing, and though it rigs a loop twice"
+    with scenarios {
+  plan =
+    "\u{feff}loop\u{a0}Nonna\tMilo \r\n  washing sheet 008\nloop Nonna Milo\nwashing sheet 16\n"
+      + "Milo flirt\npigeons 06"
+  recast = usual_cast.replace("Milo faithful Lupe", "Milo flirt")
+  shown =
+    "loop Nonna Milo\nwashing sheet 8\nloop Nonna Milo\nwashing sheet 16\n{recast}\npigeons 6\n"
+  with_tool(() => {
+    expect run_plan(plan, "--show-plan") == CommandResult { stdout: shown }
+  })
+}
+
 test "a plan whose lines end with CR alone is read, even after a comment" with scenarios {
   shown = "loop Ada Bruno\n{usual_cast}\npigeons 0\n"
   with_tool(() => {
@@ -135,9 +148,10 @@ test "a mistake in a plan is reported by its line, and nothing is made or remove
 }
 
 test "it says so if it can't read the plan, and makes nothing" with scenarios {
+  (file, arguments) = each(("nowhere", ""), ("nowhere.txt", "--frames 1"))
   with_tool(() => {
-    expect run_command("--plan nowhere")
-      == CommandResult { exit_code: 1, stderr: "laundry: \"nowhere\": no such file or folder\n" }
+    expect run_command("--plan {file} {arguments}")
+      == CommandResult { exit_code: 1, stderr: "laundry: \"{file}\": no such file or folder\n" }
     expect not has_folder("frames")
   })
 }

@@ -6,7 +6,8 @@ import server/scenarios {
   CommandResult, check_concurrent, main_host, read_file, read_file_bytes, run_command,
   start_command, write_file,
 }
-import ../main { frame_path, frames_in, with_tool }
+import ../main { frame_path, frames_in, run_plan, with_tool }
+import ./stories { recorded }
 
 // Stands in for another run. Each frame has just the film's name and its own number.
 fn write_film(name: Str, frames: Int) {
@@ -43,6 +44,22 @@ test "it replaces an earlier film, but won't leave the end of a longer one behin
     }
 
     expect read_file_bytes("frames/frame-0000.ppm") == first
+  })
+}
+
+test "a shorter film that's refused prints nothing, and touches neither frame" with scenarios {
+  plan = "loop Nonna Gilda\nwashing sheet 8\nElio dreamer Ines\n"
+  with_tool(() => {
+    expect run_plan(plan, "--days 2 --frames 2 --out film")
+      == CommandResult { stdout: recorded("two-quiet-days") }
+    earlier = frames_in("film")
+    expect earlier.count(frame => frame is not none) == 2
+
+    result = run_plan(plan, "--days 2 --frames 1 --out film")
+    expect result.exit_code == 1 and result.stdout == ""
+    expect result.stderr.contains("frame-0001.ppm")
+    is_untouched = frames_in("film") == earlier
+    expect is_untouched
   })
 }
 

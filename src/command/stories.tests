@@ -1,11 +1,12 @@
 // Whole summers, compared with records of what they print. The records are in stories/.
 import server/scenarios { CommandResult, run_command }
 import ../main { frames_in, run_plan, with_tool }
+import ../samples
 import ./planning { usual_plan }
 
 const records = embed "stories/"
 
-fn recorded(name: Str) -> Text {
+pub fn recorded(name: Str) -> Text {
   (_, story) = records.first_where(((file, _)) => file == "{name}.txt") else panic("no such record")
   story.utf8() else panic("a record is text")
 }
@@ -56,5 +57,33 @@ test "with one pigeon, the residents leave it to clear a short loop" with scenar
   with_tool(() => {
     expect run_plan("loop Ada Bruno Cleo\npigeons 1\n", "--seed 3 --frames 1")
       == CommandResult { stdout: recorded("short-loop-one-pigeon") }
+  })
+}
+
+test "with no pigeons, the residents clear their own jams" with scenarios {
+  (plan, seed, record) = each(
+    ("loop Ada Bruno Cleo\npigeons 0\n", 3, "short-loop-no-pigeons"),
+    (samples.funnel, 5, "funnel"),
+  )
+
+  with_tool(() => {
+    expect run_plan(plan, "--seed {seed} --frames 1") == CommandResult { stdout: recorded(record) }
+  })
+}
+
+test "with no pigeons, two chains of loops keep their own tiles, despite a keeper" with scenarios {
+  plan = """
+    loop Ada Bruno Cleo
+    loop Lupe Milo Uncle
+    washing underpants 20
+    Cleo flirt
+    Uncle sleuth Ada
+    pigeons 0
+    leftovers Cleo
+    """
+
+  with_tool(() => {
+    expect run_plan(plan, "--seed -7 --days 30 --from-day 29 --frames 3")
+      == CommandResult { stdout: recorded("two-chains-with-keeper") }
   })
 }
