@@ -1,11 +1,11 @@
-import ./line { Place }
+import ./loops { Place }
 import ./samples { attic }
 
 fn tiles_in(yard: Courtyard) -> List<Tile> {
   var tiles = List<Tile>()
   for wall in yard.walls { tiles.extend(wall.slots.filter_map(held => held)) }
-  for line in yard.lines {
-    for load in line.pegs {
+  for the_loop in yard.loops {
+    for load in the_loop.pegs {
       if load is :note(note) { tiles.push(note.tile) }
     }
   }
@@ -17,21 +17,21 @@ test "a new courtyard has 3,840 different tiles, and its washing is in the sun" 
   yard = Courtyard(rigging.usual, 2)
   expect tiles_in(yard).size == 3840 and Set.of(tiles_in(yard)).size == 3840
   for item in rigging.usual.washing {
-    expect yard.line(item.on).pegs[item.peg()] == :laundry(item.garment)
-    expect yard.line(item.on).place(item.peg()).spot == item.sunny_spot
+    expect yard.loop(item.on).pegs[item.peg()] == :laundry(item.garment)
+    expect yard.loop(item.on).place(item.peg()).spot == item.sunny_spot
   }
 }
 
 test "hauling Ada's note to Bruno takes his note for her to Cleo" {
   var yard = Courtyard(rigging.usual, 2)
-  hers = yard.line(attic).peg_at(Place { strand: :upper, spot: 0 })
-  his = yard.line(attic).peg_at(Place { strand: :upper, spot: 16 })
+  hers = yard.loop(attic).peg_at(Place { strand: :upper, spot: 0 })
+  his = yard.loop(attic).peg_at(Place { strand: :upper, spot: 16 })
   yard.send(:ada, 40, :bruno, attic, hers)
   yard.send(:bruno, 41, :ada, attic, his)
   for _ in 0..16 { yard.haul(attic, :out) }
 
-  expect yard.line(attic).place(hers).spot == rigging.usual.spot_of(attic, :bruno)
-  expect yard.line(attic).place(his).spot == rigging.usual.spot_of(attic, :cleo)
+  expect yard.loop(attic).place(hers).spot == rigging.usual.spot_of(attic, :bruno)
+  expect yard.loop(attic).place(his).spot == rigging.usual.spot_of(attic, :cleo)
   expect yard.receive(:cleo, :peg(attic, his)).to == :ada
   expect yard.wall(:cleo).slots[0] == Tile { home: :bruno, first_slot: 41 }
   expect yard.wall(:bruno).slots[41] is none

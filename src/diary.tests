@@ -4,7 +4,7 @@ import ./summer { Delivery, Summer }
 // `told` has each delivery so far, with the day that it was made on.
 pub data Diary { season: Summer, told: List<(Int, Delivery)> }
 
-// Stops after some ticks. If that's the end of the last day, the lines are cleared too.
+// Stops after some ticks. If that's the end of the last day, the loops are cleared too.
 pub fn diary_until(seed: Int, days: Int, ticks: Int) -> Diary {
   var diary = Diary { season: Summer(seed), told: [] }, left = ticks
   for day in 1..=days {

@@ -1,6 +1,6 @@
 import ./canvas { Canvas, white }
 import ./lettering
-import ./line { Note }
+import ./loops { Note }
 import ./wall { Tile, Wall }
 
 const plain = Tile { home: :ada, first_slot: 40 }

@@ -1,7 +1,7 @@
 // Who is given a note that's passed by hand. That happens to clear a jam, and on the last evening.
 import ./cast { Resident }
 import ./courtyard { Carrier, Courtyard }
-import ./line { Note }
+import ./loops { Note }
 
 // Not even the keeper is given their own note. And with no pigeons, a tile never leaves its chain
 // of loops.

@@ -1,8 +1,8 @@
 // Where everything is in a frame. The east house is the mirror image of the west one.
 import ./canvas { Point, point }
 import ./cast { House, Resident, Storey }
-import ./line { Place }
-import ./rigging { Loop, Rigging, span }
+import ./loops { Place }
+import ./rigging { LoopId, Rigging, span }
 import ./wall { Cell }
 
 pub const width = 1280
@@ -47,36 +47,37 @@ pub fn cell_corner(owner: Resident, cell: Cell) -> (Int, Int) {
 pub fn balcony_floor(owner: Resident) -> Int { storey_top(owner.storey) + wall_height }
 
 // A balcony's pulleys are on one post, in the order of their loops.
-pub fn pulley(rig: Rigging, owner: Resident, rope: Loop) -> Point {
-  below = rig.loops_of(owner).count(other => other > rope)
+pub fn pulley(rig: Rigging, owner: Resident, loop_id: LoopId) -> Point {
+  below = rig.loops_of(owner).count(other => other > loop_id)
   spot(owner.house, balcony_front, balcony_floor(owner) - 52 - 24 * below)
 }
 
 // Returns how much lower the east end is than the west, of the span that leads up to a spot.
-pub fn fall_at(rig: Rigging, rope: Loop, spot: Int) -> F64 {
+pub fn fall_at(rig: Rigging, loop_id: LoopId, spot: Int) -> F64 {
   stop = max(spot - 1, 0) / span
-  run = pulley(rig, rig.stops(rope)[stop + 1], rope) - pulley(rig, rig.stops(rope)[stop], rope)
+  run = pulley(rig, rig.stops(loop_id)[stop + 1], loop_id)
+    - pulley(rig, rig.stops(loop_id)[stop], loop_id)
   if run.x > 0.0 { run.y } else { -run.y }
 }
 
 // Returns where a place on a loop is. The rope sags a little between its pulleys.
-pub fn on_rope(rig: Rigging, rope: Loop, place: Place) -> Point {
-  stops = rig.stops(rope)
+pub fn on_rope(rig: Rigging, loop_id: LoopId, place: Place) -> Point {
+  stops = rig.stops(loop_id)
   stop = min(place.spot / span, stops.size - 2)
   share = F64(place.spot - stop * span) / F64(span)
   sag = 56.0 * share * (1.0 - share)
   offset = if place.strand is :upper { -pulley_radius } else { pulley_radius }
-  pulley(rig, stops[stop], rope).mix(pulley(rig, stops[stop + 1], rope), share)
+  pulley(rig, stops[stop], loop_id).mix(pulley(rig, stops[stop + 1], loop_id), share)
     + point(0.0, sag + offset)
 }
 
 test "both strands touch the pulley of every balcony that a loop serves" {
   rig = rigging.usual
-  rope = each(rig.loops())
-  for stop, owner in rig.stops(rope) {
-    upper = on_rope(rig, rope, Place { strand: :upper, spot: stop * span })
-    lower = on_rope(rig, rope, Place { strand: :lower, spot: stop * span })
-    expect upper.mix(lower, 0.5) == pulley(rig, owner, rope) and lower.y - upper.y == 14.0
+  loop_id = each(rig.loop_ids())
+  for stop, owner in rig.stops(loop_id) {
+    upper = on_rope(rig, loop_id, Place { strand: :upper, spot: stop * span })
+    lower = on_rope(rig, loop_id, Place { strand: :lower, spot: stop * span })
+    expect upper.mix(lower, 0.5) == pulley(rig, owner, loop_id) and lower.y - upper.y == 14.0
   }
 }
 

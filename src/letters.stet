@@ -2,7 +2,7 @@
 import random { Rng }
 import ./cast { Resident }
 import ./heart { Heart }
-import ./rigging { Loop, Rigging }
+import ./rigging { LoopId, Rigging }
 import ./roles { Role, Temperament }
 import ./wall { Slot, Tile, Wall }
 
@@ -48,20 +48,20 @@ pub fn addressee(rig: Rigging, heart: Heart, wall: Wall, edit rng: Rng) -> Resid
 }
 
 // A loop, and the spots on it where a note is pegged and where it's meant to stop.
-pub data Route { on: Loop, from_spot: Int, to_spot: Int }
+pub data Route { on: LoopId, from_spot: Int, to_spot: Int }
 
 // If no loop joins the two, the note is sent to the balcony nearest its addressee, in hope.
 // Returns none if the sender is on no loop.
 pub fn route(rig: Rigging, from: Resident, to: Resident) -> Route? {
-  claim if result is some(found) { found.on < rig.routes.size and rig.stops(found.on).has(from) }
+  claim if result is some(found) { found.on < rig.loops.size and rig.stops(found.on).has(from) }
 
   var routes = List<(Int, Route)>()
-  for rope, stops in rig.routes {
-    from_spot = rig.spot_of(rope, from) else continue
+  for loop_id, stops in rig.loops {
+    from_spot = rig.spot_of(loop_id, from) else continue
     for stop, neighbor in stops {
       if neighbor == from { continue }
       miss = neighbor.distance_to(to)
-      routes.push((miss, Route { on: rope, from_spot, to_spot: stop * rigging.span }))
+      routes.push((miss, Route { on: loop_id, from_spot, to_spot: stop * rigging.span }))
     }
   }
 
@@ -69,7 +69,7 @@ pub fn route(rig: Rigging, from: Resident, to: Resident) -> Route? {
   best
 }
 
-// The faithful leave other people's tiles on the line, unless their own wall needs patching.
+// The faithful leave other people's tiles on the loop, unless their own wall needs patching.
 // Everyone else takes whatever comes.
 pub fn would_take(receiver: Role, wall: Wall, tile: Tile) -> Bool {
   partner = receiver.partner() else return true

@@ -38,7 +38,8 @@ test "a note is aimed at its addressee whenever a loop joins the two" {
   found = route(rigging.usual, from, to) else panic("everyone is on a usual loop")
   expect rigging.usual.spot_of(found.on, from) == found.from_spot
     and found.to_spot != found.from_spot
-  if from != to and rigging.usual.loops_of(from).any(rope => rigging.usual.stops(rope).has(to)) {
+  if from != to
+      and rigging.usual.loops_of(from).any(loop_id => rigging.usual.stops(loop_id).has(to)) {
     expect rigging.usual.spot_of(found.on, to) == found.to_spot
   }
 }

@@ -5,7 +5,7 @@ import ./courtyard { Bird }
 import ./layout { balcony_front, house_front, left_of, spot }
 import ./lettering
 import ./pigeon { Perch }
-import ./rigging { Loop }
+import ./rigging { LoopId }
 import ./ropes
 import ./summer { Summer }
 
@@ -45,10 +45,10 @@ pub fn paint_balcony(edit canvas: Canvas, season: Summer, owner: Resident) {
     canvas.disc(spot(house, house_front + 10 * stripe + 5, floor - 102), 5.0, color)
   }
 
-  for rope in season.yard.rig.loops_of(owner) {
+  for loop_id in season.yard.rig.loops_of(owner) {
     canvas.stroke(
       spot(house, balcony_front, floor),
-      layout.pulley(season.yard.rig, owner, rope),
+      layout.pulley(season.yard.rig, owner, loop_id),
       3.0,
       iron,
     )
@@ -75,11 +75,11 @@ pub fn paint_balcony(edit canvas: Canvas, season: Summer, owner: Resident) {
 }
 
 // Where a resident stands. `facing` is 1 toward the east, and a hauler leans that way.
-data Pose { facing: F64, hauled: Loop?, waist: Point, head: Point }
+data Pose { facing: F64, hauled: LoopId?, waist: Point, head: Point }
 
 fn Pose.new(season: Summer, who: Resident) -> Pose {
   facing = if who.house is :west { 1.0 } else { -1.0 }
-  hauled = season.yard.rig.loops().first_where(rope => season.hauler(rope) == who)
+  hauled = season.yard.rig.loop_ids().first_where(loop_id => season.hauler(loop_id) == who)
   waist = spot(who.house, house_front + 34, layout.balcony_floor(who) - 26)
   lean = if hauled is none { 0.0 } else { 3.0 * facing }
   Pose { facing, hauled, waist, head: waist + point(lean, -38.0) }
@@ -99,9 +99,9 @@ fn paint_resident(edit canvas: Canvas, season: Summer, who: Resident) {
   // A hauler goes hand over hand. Anyone else leans on the rail.
   for arm in [0, 1] {
     shoulder = waist + point(facing * (F64(arm) - 0.5) * 1.4 * look.girth, -19.0)
-    hand = if hauled is some(rope) {
+    hand = if hauled is some(loop_id) {
       is_upper = (season.tick / 2 + arm) % 2 == 0
-      layout.pulley(season.yard.rig, who, rope)
+      layout.pulley(season.yard.rig, who, loop_id)
         + point(-11.0 * facing, if is_upper { -6.0 } else { 6.0 })
     } else {
       shoulder + point(5.0 * facing, 14.0)
@@ -173,7 +173,8 @@ fn perch_point(season: Summer, perch: Perch) -> Point {
   match perch {
     // The pigeons take the two roofs in turn, each farther back than the last.
     :roof(bird) => spot(House.all[bird % 2], house_front - 40 - 50 * (bird / 2), layout.eaves - 55)
-    :peg(rope, peg) => layout.on_rope(season.yard.rig, rope, season.yard.line(rope).place(peg))
+    :peg(loop_id, peg) =>
+      layout.on_rope(season.yard.rig, loop_id, season.yard.loop(loop_id).place(peg))
     :balcony(owner) => spot(owner.house, balcony_front - 14, layout.balcony_floor(owner) - 29)
   }
 }

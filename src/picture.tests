@@ -1,7 +1,7 @@
 import codec
 import sha256
 import ./canvas { Point }
-import ./line
+import ./loops
 import ./plans
 import ./samples { usual_loops }
 import ./viewer { Hue, Sighting }
@@ -28,11 +28,11 @@ fn expect_true_record(season: Summer, frame: Canvas) {
 
 fn pegged_notes(season: Summer) -> List<(Point, Tile)> {
   var notes = List<(Point, Tile)>()
-  for rope in 0..season.yard.lines.size {
-    for peg, load in season.yard.line(rope).pegs {
+  for loop_id in 0..season.yard.loops.size {
+    for peg, load in season.yard.loop(loop_id).pegs {
       :note(note) = load else continue
       notes.push(
-        (viewer.note_at(rope, season.yard.line(rope).place(peg), season.yard.rig), note.tile)
+        (viewer.note_at(loop_id, season.yard.loop(loop_id).place(peg), season.yard.rig), note.tile)
       )
     }
   }
@@ -170,9 +170,9 @@ test "the date and the caption are lettered along the bottom" {
 
 // Blacks out both strands of the usual loops, and returns a digest of the rest.
 fn digest_without_ropes(take frame: Canvas) -> Text {
-  for rope in usual_loops {
-    for strand in line.Strand.all {
-      path = List.filled_by(49, spot => viewer.rope_at(rope, line.Place { strand, spot }))
+  for loop_id in usual_loops {
+    for strand in loops.Strand.all {
+      path = List.filled_by(49, spot => viewer.rope_at(loop_id, loops.Place { strand, spot }))
       for spot in 1..49 { frame.stroke(path[spot - 1], path[spot], 3.5, canvas.black) }
     }
   }
@@ -192,12 +192,12 @@ test "apart from their ropes, the usual summer's frames are as they always were"
 test "every span of a loop has that loop's own color" {
   plan = plans.parse(each("", samples.crowded))
   frame = paint(Summer(1, plan), 0.0, "", "")
-  for rope, stops in plan.rig.routes {
-    seen = viewer.find_color(frame, viewer.dyes[rope])
+  for loop_id, stops in plan.rig.loops {
+    seen = viewer.find_color(frame, viewer.dyes[loop_id])
     for span in 0..stops.size - 1 {
-      places = List.filled_by(16, at => line.Place { strand: :upper, spot: 16 * span + at })
+      places = List.filled_by(16, at => loops.Place { strand: :upper, spot: 16 * span + at })
       expect places.count(
-        place => seen.any(at => (at - viewer.rope_at(rope, place, plan.rig)).length() < 12.0)
+        place => seen.any(at => (at - viewer.rope_at(loop_id, place, plan.rig)).length() < 12.0)
       ) >= 6
     }
   }
@@ -228,8 +228,8 @@ test "a plan's first and last frames show its washing in the sun, and its sweeth
   if days > 0 { _ = season.end() }
   frame = paint(season, 0.5, "", "")
   seen = plan.rig.washing.filter(item => {
-    hooks = line.Strand.all.map(
-      strand => viewer.rope_at(item.on, line.Place { strand, spot: item.sunny_spot }, plan.rig)
+    hooks = loops.Strand.all.map(
+      strand => viewer.rope_at(item.on, loops.Place { strand, spot: item.sunny_spot }, plan.rig)
     )
     hooks.any(hook => {
       viewer.is_hanging(frame, item.garment, hook, steepest: 2)

@@ -2,9 +2,9 @@
 import random { Rng }
 import ./cast { Resident }
 import ./courtyard { Bird, Courtyard }
-import ./rigging { Loop }
+import ./rigging { LoopId }
 
-pub type Perch = roof(Bird) | peg(on: Loop, peg: Int) | balcony(Resident)
+pub type Perch = roof(Bird) | peg(on: LoopId, peg: Int) | balcony(Resident)
 
 // Every flight takes this long. One that starts and ends at the same perch is a rest.
 pub const flight_ticks = 16
@@ -26,17 +26,17 @@ pub fn next_perch(yard: Courtyard, bird: Bird, edit rng: Rng) -> Perch {
     return :balcony(others[rng.below(others.size)])
   }
 
-  for rope, line in yard.lines {
-    for peg, load in line.pegs {
+  for loop_id, the_loop in yard.loops {
+    for peg, load in the_loop.pegs {
       :note(note) = load else continue
-      if rng.chance(if note.tile.is_pink() { 0.12 } else { 0.004 }) { return :peg(rope, peg) }
+      if rng.chance(if note.tile.is_pink() { 0.12 } else { 0.004 }) { return :peg(loop_id, peg) }
     }
   }
 
   :roof(bird)
 }
 
-test "with nothing on the lines, a pigeon stays on its roof" (seed: Int) {
+test "with nothing on the loops, a pigeon stays on its roof" (seed: Int) {
   bird = each(0..6)
   var rng = random.new(seed)
   expect next_perch(Courtyard(rigging.usual, 6), bird, edit rng) == :roof(bird)

@@ -2,7 +2,7 @@
 import unicode
 import ./cast { Resident }
 import ./courtyard { FlockSize }
-import ./line { Garment }
+import ./loops { Garment }
 import ./mistake { Mistake }
 import ./rigging { Rigging }
 import ./roles { Role, Temperament }
@@ -26,9 +26,9 @@ pub fn Plan.role(self, who: Resident) -> Role { @roles[Int(who)] }
 // The whole plan, with nothing left out, as `parse` reads it.
 pub fn Plan.statements(self) -> List<Text> {
   var statements = List<Text>()
-  for rope, stops in @rig.routes {
+  for loop_id, stops in @rig.loops {
     statements.push("loop {stops.map(who => who.title).join(" ")}")
-    for item in @rig.washing_on(rope) {
+    for item in @rig.washing_on(loop_id) {
       statements.push("washing {item.garment.name} {item.sunny_spot}")
     }
   }
@@ -108,7 +108,7 @@ fn Draft.cast(edit self, role: Role) {
 fn Draft.finish(self) -> Plan {
   usual = Plan.usual()
   Plan {
-    rig: if @rig.routes.is_empty() { usual.rig } else { @rig },
+    rig: if @rig.loops.is_empty() { usual.rig } else { @rig },
     roles: usual.roles.map(role => @roles.first_where(recast => recast.who == role.who) else role),
     pigeons: @pigeons else usual.pigeons,
     keeper: @keeper,

@@ -12,7 +12,7 @@ expect parse("\n \t\n#loop Ada Bruno\n  # pigeons 9") == Plan.usual()
 
 test "any loop does away with the usual loops and washing, and washing goes on the last one" {
   rig = parse("loop Ada Bruno\nloop Milo Cleo Dario\nwashing dress 32\nwashing socks 0").rig
-  expect rig.routes == [[:ada, :bruno], [:milo, :cleo, :dario]]
+  expect rig.loops == [[:ada, :bruno], [:milo, :cleo, :dario]]
   expect rig.washing == [
     Washing { garment: :dress, on: 1, sunny_spot: 32 },
     Washing { garment: :socks, on: 1, sunny_spot: 0 },
@@ -36,7 +36,7 @@ test "a loop zigzags through two or more different balconies" {
 test "there may be six loops, and three at a balcony" {
   three = "loop Ada Bruno\n".repeat(3)
   six = three + "loop Cleo Dario\n".repeat(3)
-  expect parse(six).rig.routes.size == 6
+  expect parse(six).rig.loops.size == 6
   expect complaint(six + "loop Elio Fede") == "7: there may be six loops at most"
   expect complaint(three + "loop Cleo Bruno Elio") == "4: Bruno's balcony already has three loops"
 }

@@ -1,15 +1,15 @@
 import ./samples
 
 test "every usual loop serves several balconies, and crosses the courtyard between each two" {
-  stops = each(usual.routes)
+  stops = each(usual.loops)
   expect stops.size >= 3 and Set.of(stops).size == stops.size
   for at in 1..stops.size { expect stops[at - 1].house != stops[at].house }
 }
 
 test "on the usual loops, a tile can be passed from any balcony to any other" {
   var reached = Set.of([Resident.ada])
-  for _ in usual.routes {
-    for stops in usual.routes {
+  for _ in usual.loops {
+    for stops in usual.loops {
       if stops.any(stop => reached.has(stop)) { reached.extend(stops) }
     }
   }

@@ -4,8 +4,8 @@ import ./cast { Resident }
 import ./courtyard { Courtyard }
 import ./houses
 import ./layout { on_rope, pulley_radius }
-import ./line { Garment, Place, Strand }
-import ./rigging { Loop, Rigging }
+import ./loops { Garment, Place, Strand }
+import ./rigging { LoopId, Rigging }
 import ./wall { Tile }
 
 const hemp: Color = 0x5b4636
@@ -18,43 +18,43 @@ const rope_colors: List<Color> = [0xa80010, 0x0828c8, 0x006c14, 0x141014, 0x8c00
 
 // Notes come last, so that no washing hides one.
 pub fn paint(edit canvas: Canvas, yard: Courtyard, tick: Int) {
-  for rope in yard.rig.loops() { paint_loop(edit canvas, yard.rig, rope) }
-  for rope in yard.rig.loops() {
-    for peg, load in yard.line(rope).pegs {
+  for loop_id in yard.rig.loop_ids() { paint_loop(edit canvas, yard.rig, loop_id) }
+  for loop_id in yard.rig.loop_ids() {
+    for peg, load in yard.loop(loop_id).pegs {
       :laundry(garment) = load else continue
       paint_garment(
         edit canvas,
         garment,
-        Cloth(yard.rig, rope, garment, yard.line(rope).place(peg), tick),
+        Cloth(yard.rig, loop_id, garment, yard.loop(loop_id).place(peg), tick),
       )
     }
   }
 
-  for rope in yard.rig.loops() {
-    for peg, load in yard.line(rope).pegs {
+  for loop_id in yard.rig.loop_ids() {
+    for peg, load in yard.loop(loop_id).pegs {
       :note(note) = load else continue
-      at = on_rope(yard.rig, rope, yard.line(rope).place(peg))
+      at = on_rope(yard.rig, loop_id, yard.loop(loop_id).place(peg))
       paint_loose_tile(edit canvas, at + point(0.0, 9.0), note.tile)
       paint_peg(edit canvas, at)
     }
   }
 }
 
-fn paint_loop(edit canvas: Canvas, rig: Rigging, rope: Loop) {
+fn paint_loop(edit canvas: Canvas, rig: Rigging, loop_id: LoopId) {
   for strand in Strand.all {
-    for spot in 1..rig.length(rope) {
-      from = on_rope(rig, rope, Place { strand, spot: spot - 1 })
-      canvas.stroke(from, on_rope(rig, rope, Place { strand, spot }), 1.2, rope_colors[rope])
+    for spot in 1..rig.length(loop_id) {
+      from = on_rope(rig, loop_id, Place { strand, spot: spot - 1 })
+      canvas.stroke(from, on_rope(rig, loop_id, Place { strand, spot }), 1.2, rope_colors[loop_id])
     }
   }
 
-  for owner in rig.stops(rope) {
+  for owner in rig.stops(loop_id) {
     for (radius, color) in [
       (pulley_radius + 0.6, hemp),
       (pulley_radius - 1.5, brass),
       (1.8, hemp),
     ] {
-      canvas.disc(layout.pulley(rig, owner, rope), radius, color)
+      canvas.disc(layout.pulley(rig, owner, loop_id), radius, color)
     }
   }
 }
@@ -84,16 +84,16 @@ table steepest(garment: Garment) -> (F64, F64) {
 // a rope that's too steep for it, it hangs level, from a hanger that's pegged at `hook`.
 type Cloth { anchor: Point, slope: F64, breeze: F64, hook: Point? = none }
 
-fn Cloth.new(rig: Rigging, rope: Loop, garment: Garment, place: Place, tick: Int) -> Cloth {
-  anchor = on_rope(rig, rope, place)
+fn Cloth.new(rig: Rigging, loop_id: LoopId, garment: Garment, place: Place, tick: Int) -> Cloth {
+  anchor = on_rope(rig, loop_id, place)
   breeze = 0.1 * (F64(tick) * 0.23 + anchor.y / 90.0).sin()
   (most_rise, most_fall) = steepest(garment)
-  if not (-most_rise <= layout.fall_at(rig, rope, place.spot) <= most_fall) {
+  if not (-most_rise <= layout.fall_at(rig, loop_id, place.spot) <= most_fall) {
     return Cloth { anchor: anchor + point(0.0, 14.0), slope: 0.0, breeze, hook: anchor }
   }
 
   neighbor = if place.spot > 0 { place.spot - 1 } else { 1 }
-  run = on_rope(rig, rope, Place { ..place, spot: neighbor }) - anchor
+  run = on_rope(rig, loop_id, Place { ..place, spot: neighbor }) - anchor
   Cloth { anchor, slope: run.y / run.x, breeze }
 }
 

@@ -21,22 +21,22 @@ fn painted(yard: Courtyard, tick: Int) -> Canvas {
 test "notes go all the way round every loop, out on the upper strand and back on the lower" {
   set_time_limit(120s)
   var yard = Courtyard(rigging.usual, 2)
-  for at, rope in usual_loops {
-    yard.send(Resident.all[at], 40, :milo, rope, 0)
-    yard.send(Resident.all[at + 4], 40, :milo, rope, 60)
-    for _ in 0..3 * at { yard.haul(rope, :out) }
+  for at, loop_id in usual_loops {
+    yard.send(Resident.all[at], 40, :milo, loop_id, 0)
+    yard.send(Resident.all[at + 4], 40, :milo, loop_id, 60)
+    for _ in 0..3 * at { yard.haul(loop_id, :out) }
   }
 
   for hauls in 0..98 {
     seen = viewer.tiles_in(painted(yard, hauls))
     expect seen.size == 8
-    for at, rope in usual_loops {
+    for at, loop_id in usual_loops {
       for (peg, home) in [(0, Resident.all[at]), (60, Resident.all[at + 4])] {
-        middle = viewer.note_at(rope, after_hauls(peg, 3 * at + hauls))
+        middle = viewer.note_at(loop_id, after_hauls(peg, 3 * at + hauls))
         expect seen.any(tile => tile.is_at(middle) and viewer.palette.get(tile.color)?.home == home)
       }
 
-      yard.haul(rope, :out)
+      yard.haul(loop_id, :out)
     }
   }
 }
@@ -44,12 +44,12 @@ test "notes go all the way round every loop, out on the upper strand and back on
 test "the washing goes all the way round with its loop, and is never in two places" {
   set_time_limit(120s)
   var yard = Courtyard(rigging.usual, 2)
-  rope = each(usual_loops)
-  items = rigging.usual.washing.filter(item => item.on == rope)
+  loop_id = each(usual_loops)
+  items = rigging.usual.washing.filter(item => item.on == loop_id)
   for hauls in 0..98 {
     frame = painted(yard, hauls)
     places = items.map(item => after_hauls(item.sunny_spot, hauls))
-    seen = items.map(item => viewer.places_of(frame, item.garment, rope))
+    seen = items.map(item => viewer.places_of(frame, item.garment, loop_id))
 
     // When two garments pass each other, one may be hidden.
     is_passing = places is [one, other] and (one.spot - other.spot).abs() <= 3
@@ -59,20 +59,20 @@ test "the washing goes all the way round with its loop, and is never in two plac
       expect found.has(places[at])
 
       // Beside a pulley, the rope doubles back within a peg's length of itself.
-      hook = viewer.rope_at(rope, places[at])
-      expect found.all(place => (viewer.rope_at(rope, place) - hook).length() < 8.0)
+      hook = viewer.rope_at(loop_id, places[at])
+      expect found.all(place => (viewer.rope_at(loop_id, place) - hook).length() < 8.0)
     }
 
-    yard.haul(rope, :out)
+    yard.haul(loop_id, :out)
   }
 }
 
 test "both strands are painted, all the way along" {
   var frame = Canvas(layout.width, layout.height)
-  rope = each(usual_loops)
-  paint_loop(edit frame, rigging.usual, rope)
+  loop_id = each(usual_loops)
+  paint_loop(edit frame, rigging.usual, loop_id)
   for peg in 0..98 {
-    expect viewer.color_at(frame, viewer.rope_at(rope, after_hauls(peg, 0))) != canvas.black
+    expect viewer.color_at(frame, viewer.rope_at(loop_id, after_hauls(peg, 0))) != canvas.black
   }
 }
 
@@ -80,13 +80,13 @@ test "any loop has a brass pulley at each of its balconies, and two strands betw
   seed: Int,
 ) {
   rig = samples.random_plan(seed).rig
-  for rope, stops in rig.routes {
+  for loop_id, stops in rig.loops {
     var frame = Canvas(layout.width, layout.height)
-    paint_loop(edit frame, rig, rope)
-    for (x, y) in viewer.pulleys(rope, rig) { expect frame.pixel(x + 3, y) == 0xe0b04f }
+    paint_loop(edit frame, rig, loop_id)
+    for (x, y) in viewer.pulleys(loop_id, rig) { expect frame.pixel(x + 3, y) == 0xe0b04f }
     for strand in Strand.all {
       for spot in 0..=16 * (stops.size - 1) {
-        expect viewer.color_at(frame, viewer.rope_at(rope, Place { strand, spot }, rig))
+        expect viewer.color_at(frame, viewer.rope_at(loop_id, Place { strand, spot }, rig))
           != canvas.black
       }
     }
@@ -113,11 +113,11 @@ fn hung_alone(loops: [List<Resident>], garment: Garment, place: Place) -> (Canva
 
 // The shapes that a garment can have on the usual ropes. In 14 ticks, the breeze turns about.
 fn usual_shapes(garment: Garment) -> List<viewer.Shape> {
-  rigging.usual.loops_of(garment.owner).flat_map(rope => {
+  rigging.usual.loops_of(garment.owner).flat_map(loop_id => {
     List.filled_by(49, spot => {
       var frame = Canvas(layout.width, layout.height)
       place = Place { strand: :upper, spot }
-      paint_garment(edit frame, garment, Cloth(rigging.usual, rope, garment, place, 14 * spot))
+      paint_garment(edit frame, garment, Cloth(rigging.usual, loop_id, garment, place, 14 * spot))
       viewer.shape_of(frame, garment)
     })
   })
@@ -164,12 +164,12 @@ test "on the usual ropes, every garment looks as it always did" {
   )
 
   var frame = Canvas(layout.width, layout.height)
-  for rope in rigging.usual.loops_of(garment.owner) {
+  for loop_id in rigging.usual.loops_of(garment.owner) {
     for peg in 0..98 {
       paint_garment(
         edit frame,
         garment,
-        Cloth(rigging.usual, rope, garment, after_hauls(peg, 0), peg),
+        Cloth(rigging.usual, loop_id, garment, after_hauls(peg, 0), peg),
       )
     }
   }

@@ -1,14 +1,14 @@
 // What the tests try the program on.
 import random { Rng }
 import ./cast { Resident }
-import ./line { Garment }
+import ./loops { Garment }
 import ./plans { Plan }
-import ./rigging { Loop }
+import ./rigging { LoopId }
 
 // The usual loops.
-pub const attic: Loop = 0
-pub const middle: Loop = 2
-pub const usual_loops: List<Loop> = [0, 1, 2, 3]
+pub const attic: LoopId = 0
+pub const middle: LoopId = 2
+pub const usual_loops: List<LoopId> = [0, 1, 2, 3]
 
 // Makes up statements, and keeps each one that's accepted. Some plans are sparse, and some are
 // full.
@@ -55,7 +55,7 @@ fn random_loop(edit rng: Rng) -> Text {
 // A slow model of who is joined to whom: each loop merges the groups of everyone on it.
 pub fn groups(rig: rigging.Rigging) -> List<Int> {
   var group_of = List.filled_by(12, at => at)
-  for stops in rig.routes {
+  for stops in rig.loops {
     merged = stops.map(who => group_of[Int(who)])
     group_of = group_of.map(group => if merged.has(group) { merged[0] } else { group })
   }

@@ -6,10 +6,10 @@ import ./courtyard { Bird, Carrier, Courtyard }
 import ./handout
 import ./heart { Clues, Heart }
 import ./letters
-import ./line { Line, Note, Place, Strand }
+import ./loops { Loop, Note, Place, Strand }
 import ./pigeon { Flight }
 import ./plans { Plan }
-import ./rigging { Loop }
+import ./rigging { LoopId }
 import ./roles { Role, Temperament }
 import ./turns { Queue, Turn }
 import ./wall { Tile }
@@ -55,7 +55,7 @@ pub fn Summer.new(seed: Int, plan: Plan = Plan.usual()) -> Summer {
     hearts: plan.roles.map(role => Heart(role)),
     flights: List.filled_by(plan.pigeons, bird => Flight.roosting(bird)),
     tick: 0,
-    queues: plan.rig.routes.map(_ => Queue()),
+    queues: plan.rig.loops.map(_ => Queue()),
     rng: random.new(seed),
   }
 }
@@ -63,11 +63,14 @@ pub fn Summer.new(seed: Int, plan: Plan = Plan.usual()) -> Summer {
 pub fn Summer.heart(self, owner: Resident) -> read Heart { @hearts[Int(owner)] }
 
 // Who has their hands on the loop.
-pub fn Summer.hauler(self, rope: Loop) -> Resident? { @queues[rope].hauling?.who }
+pub fn Summer.hauler(self, loop_id: LoopId) -> Resident? { @queues[loop_id].hauling?.who }
 
 // Runs one tick, and returns what was delivered in it.
 pub fn Summer.step(edit self) -> List<Delivery> {
-  claim every rope in 0..@yard.lines.size { moves_as_one((old @yard).line(rope), @yard.line(rope)) }
+  claim every loop_id in 0..@yard.loops.size {
+    moves_as_one((old @yard).loop(loop_id), @yard.loop(loop_id))
+  }
+
   claim @tick == old @tick + 1
 
   var deliveries = List<Delivery>()
@@ -77,16 +80,16 @@ pub fn Summer.step(edit self) -> List<Delivery> {
     if @fly(bird) is some(delivery) { deliveries.push(delivery) }
   }
 
-  for rope in 0..@yard.lines.size {
-    invariant every other in 0..@yard.lines.size {
-      if other < rope {
-        moves_as_one((old @yard).line(other), @yard.line(other))
+  for loop_id in 0..@yard.loops.size {
+    invariant every other in 0..@yard.loops.size {
+      if other < loop_id {
+        moves_as_one((old @yard).loop(other), @yard.loop(other))
       } else {
-        line.is_still((old @yard).line(other), @yard.line(other))
+        loops.is_still((old @yard).loop(other), @yard.loop(other))
       }
     }
 
-    deliveries.append(@work(rope))
+    deliveries.append(@work(loop_id))
   }
 
   spec hauled = @yard
@@ -107,6 +110,6 @@ pub fn Summer.step(edit self) -> List<Delivery> {
 }
 
 // Either no peg has moved, or they have all moved by one place, the same way round the loop.
-spec fn moves_as_one(was: Line, now: Line) -> Bool {
-  line.is_still(was, now) or line.is_hauled(was, now, :out) or line.is_hauled(was, now, :back)
+spec fn moves_as_one(was: Loop, now: Loop) -> Bool {
+  loops.is_still(was, now) or loops.is_hauled(was, now, :out) or loops.is_hauled(was, now, :back)
 }

@@ -3,15 +3,15 @@ import ./samples { attic, middle, usual_loops }
 // Pegs a note at the sender's balcony on the upper strand, and books a turn to haul it at once.
 fn Summer.post(edit self, from: Resident, to: Resident) {
   route = letters.route(@yard.rig, from, to) else panic("the sender is on no loop")
-  peg = @yard.line(route.on).peg_at(Place { strand: :upper, spot: route.from_spot })
+  peg = @yard.loop(route.on).peg_at(Place { strand: :upper, spot: route.from_spot })
   @yard.send(from, 40, to, route.on, peg)
   @queues[route.on].book(Turn { who: from, peg, spot: route.to_spot })
 }
 
 // Works one loop, while nobody writes or tends their washing.
-fn Summer.work_for(edit self, rope: Loop, ticks: Int) -> List<Delivery> {
+fn Summer.work_for(edit self, loop_id: LoopId, ticks: Int) -> List<Delivery> {
   var deliveries = List<Delivery>()
-  for _ in 0..ticks { deliveries.append(@work(rope)) }
+  for _ in 0..ticks { deliveries.append(@work(loop_id)) }
   deliveries
 }
 
@@ -35,7 +35,7 @@ test "a note that arrives beside the underpants is put down to the uncle" {
     == [(:ines, :gilda, :uncle)]
 }
 
-test "a note stays on the line if the wall it reaches is full" {
+test "a note stays on the loop if the wall it reaches is full" {
   var summer = Summer(1)
   for slot in 100..128 {
     summer.yard.send(:ada, slot, :bruno, attic, 0)
@@ -44,7 +44,7 @@ test "a note stays on the line if the wall it reaches is full" {
 
   summer.post(:ada, :bruno)
   expect summer.work_for(attic, 100).is_empty()
-  expect summer.yard.line(attic).pegs[0] is :note(_)
+  expect summer.yard.loop(attic).pegs[0] is :note(_)
 }
 
 // Moves tiles straight from one wall to another, which nobody takes to heart.
@@ -62,23 +62,23 @@ table stretch_of(resident: Resident) -> Int {
 }
 
 test "when a loop stops, a note is taken by whoever can reach it, unless they sent it" {
-  rope = each(usual_loops)
-  sender = each(rigging.usual.stops(rope)[..2])  // If a couple is on the loop, it's one of them.
+  loop_id = each(usual_loops)
+  sender = each(rigging.usual.stops(loop_id)[..2])  // If a couple is on the loop, it's one of them.
   fresh = Summer(1)
-  for peg, load in fresh.yard.line(rope).pegs {
+  for peg, load in fresh.yard.loop(loop_id).pegs {
     if load is not :bare { continue }
     var summer = copy fresh
-    summer.yard.send(sender, 40, :ines, rope, peg)
+    summer.yard.send(sender, 40, :ines, loop_id, peg)
 
     spot = min(peg, 97 - peg)
-    nearest = rigging.usual.stops(rope)[(spot + 8) / 16]
+    nearest = rigging.usual.stops(loop_id)[(spot + 8) / 16]
     is_taken = nearest != sender and min(spot % 16, 16 - spot % 16) <= stretch_of(nearest)
-    expect summer.stop(rope, sender).map(got => got.receiver)
+    expect summer.stop(loop_id, sender).map(got => got.receiver)
       == if is_taken { [nearest] } else { [] }
   }
 }
 
-test "the faithful leave a stranger's tile on the line, until their wall has 44 gaps" {
+test "the faithful leave a stranger's tile on the loop, until their wall has 44 gaps" {
   var summer = Summer(1)
   gaps = each(43, 44)
   summer.hand_over(:bruno, :milo, gaps - 28)
@@ -98,7 +98,7 @@ test "every delivery of a summer follows the rules" (seed: Int) {
   var summer = Summer(seed), count = 0
   for _ in 0..12 * ticks_per_day {
     var loves = summer.hearts.map(heart => heart.sweetheart)
-    before = copy summer.yard.lines
+    before = copy summer.yard.loops
     for got in summer.step() {
       count += 1
       expect got.receiver != got.note.from and got.note.to != got.note.from
@@ -108,11 +108,11 @@ test "every delivery of a summer follows the rules" (seed: Int) {
       }
 
       // Unless a pigeon brought it, it came off a loop that serves the receiver and stood still.
-      at = before.find_where(line => line.pegs.has(:note(got.note)))
+      at = before.find_where(the_loop => the_loop.pegs.has(:note(got.note)))
       expect got.by_pigeon == (at is none)
       if at is some(index) {
         expect rigging.usual.stops(index).has(got.receiver)
-        expect summer.yard.lines[index].place(0) == before[index].place(0)
+        expect summer.yard.loops[index].place(0) == before[index].place(0)
       }
     }
 
@@ -128,10 +128,10 @@ test "a note is pegged at its sender's balcony" (seed: Int) {
   for _ in 0..5 * ticks_per_day {
     before = notes_out(summer)
     _ = summer.step()
-    for at, line in summer.yard.lines {
-      for peg, load in line.pegs {
+    for at, the_loop in summer.yard.loops {
+      for peg, load in the_loop.pegs {
         if load is :note(note) and not before.has(note) {
-          expect line.place(peg).spot == rigging.usual.spot_of(at, note.from)
+          expect the_loop.place(peg).spot == rigging.usual.spot_of(at, note.from)
         }
       }
     }
@@ -162,14 +162,14 @@ test "replies don't dry up in a long summer, and no note comes back to its sende
 test "in a tick, a loop moves by at most one spot, and only if someone has hold of it" (seed: u8) {
   var summer = Summer(seed)
   for _ in 0..2 * ticks_per_day {
-    before = usual_loops.map(rope => summer.yard.line(rope).place(0).spot)
-    places = usual_loops.map(rope => summer.yard.line(rope).place(0))
+    before = usual_loops.map(loop_id => summer.yard.loop(loop_id).place(0).spot)
+    places = usual_loops.map(loop_id => summer.yard.loop(loop_id).place(0))
     _ = summer.step()
-    for at, rope in usual_loops {
-      now = summer.yard.line(rope).place(0)
+    for at, loop_id in usual_loops {
+      now = summer.yard.loop(loop_id).place(0)
       expect (now.spot - before[at]).abs() <= 1
       expect now == places[at]
-        or summer.hauler(rope) is some(who) and rigging.usual.stops(rope).has(who)
+        or summer.hauler(loop_id) is some(who) and rigging.usual.stops(loop_id).has(who)
     }
   }
 }
@@ -192,8 +192,8 @@ test "every tile that's received is answered, in order, to its supposed sender" 
 }
 
 fn notes_out(summer: Summer) -> List<Note> {
-  summer.yard.lines.flat_map(line => {
-    line.pegs.filter_map(load => if load is :note(note) { note } else { none })
+  summer.yard.loops.flat_map(the_loop => {
+    the_loop.pegs.filter_map(load => if load is :note(note) { note } else { none })
   }) + summer.yard.beaks.filter_map(held => held)
 }
 
@@ -237,12 +237,12 @@ test "in the end, each tile is with the last person who received it" (seed: Int,
 
 test "on the last evening, all the washing is hauled back into the sun, however it was left" {
   var summer = Summer(1)
-  rope = each(usual_loops)
-  for _ in 0..each(0..2 * rigging.usual.length(rope)) { summer.yard.haul(rope, :out) }
+  loop_id = each(usual_loops)
+  for _ in 0..each(0..2 * rigging.usual.length(loop_id)) { summer.yard.haul(loop_id, :out) }
 
   _ = summer.end()
   for item in rigging.usual.washing {
-    expect summer.yard.line(item.on).place(item.peg()).spot == item.sunny_spot
+    expect summer.yard.loop(item.on).place(item.peg()).spot == item.sunny_spot
   }
 }
 
@@ -328,8 +328,9 @@ test "any washing starts and ends in the sun, wherever it's hung and however the
 
 fn is_all_sunny(summer: Summer) -> Bool {
   summer.yard.rig.washing.all(item => Strand.all.any(strand => {
-    rope = summer.yard.line(item.on)
-    rope.pegs[rope.peg_at(Place { strand, spot: item.sunny_spot })] == :laundry(item.garment)
+    the_loop = summer.yard.loop(item.on)
+    the_loop.pegs[the_loop.peg_at(Place { strand, spot: item.sunny_spot })]
+      == :laundry(item.garment)
   }))
 }
 
@@ -360,9 +361,10 @@ type Days = Int where 0 <= it <= 40
 // Says whether one of the sender's loops was full in this tick, and so were the other walls on it.
 // Since then, one note has been taken off it, and each of those people may have pried a tile.
 fn was_choked(summer: Summer, sender: Resident) -> Bool {
-  summer.yard.rig.loops_of(sender).any(rope => {
-    summer.yard.line(rope).pegs.count(load => load is :bare) <= 1
-      and summer.yard.rig.stops(rope).all(who => who == sender or summer.yard.wall(who).gaps() <= 1)
+  summer.yard.rig.loops_of(sender).any(loop_id => {
+    summer.yard.loop(loop_id).pegs.count(load => load is :bare) <= 1
+      and summer.yard.rig.stops(loop_id)
+        .all(who => who == sender or summer.yard.wall(who).gaps() <= 1)
   })
 }
 
@@ -372,7 +374,7 @@ fn expect_rules_hold(plan: Plan, seed: Int, days: Int) {
   for _ in 0..days * ticks_per_day {
     for got in summer.step() {
       expect got.by_pigeon
-        or plan.rig.routes.any(stops => stops.has(got.note.from) and stops.has(got.receiver))
+        or plan.rig.loops.any(stops => stops.has(got.note.from) and stops.has(got.receiver))
         or plan.pigeons == 0 and was_choked(summer, got.note.from)
       deliveries.push(got)
     }
@@ -388,8 +390,8 @@ fn expect_rules_hold(plan: Plan, seed: Int, days: Int) {
 // A slow model of who gets each last note. It only counts each wall's gaps.
 fn last_handout(plan: Plan, yard: Courtyard, keeper: Resident?) -> List<(Note, Resident, Bool)> {
   var out = yard.beaks.filter_map(held => held.map(note => (note, true)))
-  for line in yard.lines {
-    for load in line.pegs {
+  for the_loop in yard.loops {
+    for load in the_loop.pegs {
       if load is :note(note) { out.push((note, false)) }
     }
   }
@@ -419,7 +421,7 @@ fn expect_good_ending(plan: Plan, take summer: Summer, earlier: [Delivery], keep
   for got in earlier + last {
     expect (holders.get(got.note.tile) else got.note.tile.home) == got.note.from
     expect got.receiver != got.note.from and (plan.pigeons > 0 or not got.by_pigeon)
-    expect plan.rig.routes.any(stops => stops.has(got.note.from))
+    expect plan.rig.loops.any(stops => stops.has(got.note.from))
     holders[got.note.tile] = got.receiver
   }
 
@@ -521,7 +523,7 @@ test "someone who finds no bare peg hauls over the nearest, unless there are pig
   expect summer.queues[0].waiting.size == 1 - pigeons
 
   expect summer.work_for(0, 10).is_empty()
-  expect bare_peg_at(summer.yard.line(0), 0) == if pigeons == 0 { 31 } else { none }
+  expect summer.yard.loop(0).bare_peg_at(0) == if pigeons == 0 { 31 } else { none }
 }
 
 test "with no pigeons, a note that takes a loop's last peg is taken in, by someone on its chain" {
@@ -549,7 +551,7 @@ test "with no pigeons, a note that takes a loop's last peg is taken in, by someo
 fn has_note_to_send(summer: Summer, who: Resident) -> Bool {
   heart = summer.heart(who)
   is_keen = heart.sweetheart is not none or heart.role.temperament is :flirt
-  summer.yard.rig.routes.any(stops => stops.has(who))
+  summer.yard.rig.loops.any(stops => stops.has(who))
     and (not heart.owed.is_empty() or is_keen and summer.yard.wall(who).gaps() < 44)
 }
 

@@ -7,7 +7,7 @@ const pause_ticks = 2
 // Nobody pegs another note to a loop while they have this many turns booked on it.
 const most_turns = 4
 
-// A turn at the rope, in which `who` hauls until the peg is at the spot.
+// A turn at a loop, in which `who` hauls until the peg is at the spot.
 pub data Turn { who: Resident, peg: Int, spot: Int, not_before: Int = 0 }
 
 // Who has one loop, and who is waiting for it.

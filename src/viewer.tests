@@ -3,8 +3,8 @@
 // too.
 import ./canvas { Canvas, Color, Point, black, blend, point, white }
 import ./cast { Resident }
-import ./line { Garment, Place, Strand }
-import ./rigging { Loop, Rigging }
+import ./loops { Garment, Place, Strand }
+import ./rigging { LoopId, Rigging }
 import ./wall { Cell }
 
 pub fn from_ppm(ppm: [u8]) -> Canvas {
@@ -68,14 +68,14 @@ pub fn tiles_in(frame: Canvas) -> List<Sighting> {
 }
 
 // The middle of each of a loop's pulleys. At a balcony, later loops have the lower ones.
-pub fn pulleys(rope: Loop, rig: Rigging) -> List<(Int, Int)> {
-  rig.routes[rope].map(who => {
-    later = rig.routes[rope + 1..].count(stops => stops.has(who))
+pub fn pulleys(loop_id: LoopId, rig: Rigging) -> List<(Int, Int)> {
+  rig.loops[loop_id].map(who => {
+    later = rig.loops[loop_id + 1..].count(stops => stops.has(who))
     (if who.house is :west { 432 } else { 848 }, 172 + 132 * who.storey - 24 * later)
   })
 }
 
-expect List.filled_by(4, rope => pulleys(rope, rigging.usual)) == [
+expect List.filled_by(4, loop_id => pulleys(loop_id, rigging.usual)) == [
   [(432, 172), (848, 172), (432, 304), (848, 256)],
   [(848, 280), (432, 436), (848, 436), (432, 544)],
   [(432, 568), (848, 568), (432, 676), (848, 700)],
@@ -83,8 +83,8 @@ expect List.filled_by(4, rope => pulleys(rope, rigging.usual)) == [
 ]
 
 // Where the rope is. It sags by 14 pixels between pulleys, and its strands are 14 pixels apart.
-pub fn rope_at(rope: Loop, place: Place, rig: Rigging = rigging.usual) -> Point {
-  hubs = pulleys(rope, rig)
+pub fn rope_at(loop_id: LoopId, place: Place, rig: Rigging = rigging.usual) -> Point {
+  hubs = pulleys(loop_id, rig)
   span = min(place.spot / 16, hubs.size - 2)
   (x0, y0) = hubs[span]
   (x1, y1) = hubs[span + 1]
@@ -95,8 +95,8 @@ pub fn rope_at(rope: Loop, place: Place, rig: Rigging = rigging.usual) -> Point 
 }
 
 // The middle of a note that's pegged at a place.
-pub fn note_at(rope: Loop, place: Place, rig: Rigging = rigging.usual) -> Point {
-  rope_at(rope, place, rig) + point(0.0, 9.0)
+pub fn note_at(loop_id: LoopId, place: Place, rig: Rigging = rigging.usual) -> Point {
+  rope_at(loop_id, place, rig) + point(0.0, 9.0)
 }
 
 pub fn color_at(frame: Canvas, at: Point) -> Color {
@@ -167,10 +167,10 @@ pub fn has_paint_on_walls(frame: Canvas) -> Bool {
 }
 
 // Looks along both strands of a loop for a garment.
-pub fn places_of(frame: Canvas, garment: Garment, rope: Loop) -> List<Place> {
+pub fn places_of(frame: Canvas, garment: Garment, loop_id: LoopId) -> List<Place> {
   Strand.all
     .flat_map(strand => List.filled_by(49, spot => Place { strand, spot }))
-    .filter(place => is_hanging(frame, garment, rope_at(rope, place)))
+    .filter(place => is_hanging(frame, garment, rope_at(loop_id, place)))
 }
 
 // Finds the pigeons, by every pixel of the green on their necks.

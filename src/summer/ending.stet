@@ -1,7 +1,7 @@
 // The last evening.
 part of summer
 
-// On the last evening the lines are cleared by hand, so that every tile is in a wall, and the
+// On the last evening the loops are cleared by hand, so that every tile is in a wall, and the
 // washing is hauled back into the sun. Returns those last deliveries. A summer isn't told of the
 // keeper until now, so they can't change how it goes.
 pub fn Summer.end(edit self, keeper: Resident? = none) -> List<Delivery> {
@@ -29,9 +29,9 @@ pub fn Summer.end(edit self, keeper: Resident? = none) -> List<Delivery> {
     deliveries.push(@deliver(receiver, carrier, none))
   }
 
-  for rope in 0..@yard.lines.size { @haul_into_sun(rope) }
+  for loop_id in 0..@yard.loops.size { @haul_into_sun(loop_id) }
 
-  @queues = @yard.lines.map(_ => Queue())
+  @queues = @yard.loops.map(_ => Queue())
   @flights = List.filled_by(@flights.size, bird => Flight.roosting(bird))
   deliveries
 }
@@ -55,14 +55,14 @@ spec fn respects_chains(yard: Courtyard, got: Delivery) -> Bool {
 
 // The first garment is hauled the short way. If that leaves it on the lower strand, any others are
 // out of place, so the loop goes on round to where it started, when they were all in the sun.
-fn Summer.haul_into_sun(edit self, rope: Loop) {
-  washing = @yard.rig.washing_on(rope)
+fn Summer.haul_into_sun(edit self, loop_id: LoopId) {
+  washing = @yard.rig.washing_on(loop_id)
   first = washing.first() else return
-  while @yard.line(rope).way_to(first.peg(), first.sunny_spot) is some(way) {
-    @yard.haul(rope, way)
+  while @yard.loop(loop_id).way_to(first.peg(), first.sunny_spot) is some(way) {
+    @yard.haul(loop_id, way)
   }
 
-  while washing.any(item => @yard.line(rope).place(item.peg()).spot != item.sunny_spot) {
-    @yard.haul(rope, :out)
+  while washing.any(item => @yard.loop(loop_id).place(item.peg()).spot != item.sunny_spot) {
+    @yard.haul(loop_id, :out)
   }
 }

@@ -11,49 +11,49 @@ table reach(temperament: Temperament) -> Int {
 // Now and then, someone notices that their washing has been dragged out of the sun.
 fn Summer.consider_washing(edit self, item: rigging.Washing) {
   if not @rng.chance(if item.garment is :sheet | :underpants { 0.01 } else { 0.002 }) { return }
-  if @yard.line(item.on).way_to(item.peg(), item.sunny_spot) is none { return }
+  if @yard.loop(item.on).way_to(item.peg(), item.sunny_spot) is none { return }
   turn = Turn { who: item.garment.owner, peg: item.peg(), spot: item.sunny_spot }
   if not @queues[item.on].waiting.has(turn) { @queues[item.on].book(turn) }
 }
 
-fn Summer.work(edit self, rope: Loop) -> List<Delivery> {
-  claim moves_as_one((old @yard).line(rope), @yard.line(rope))
-  claim every other in 0..@yard.lines.size {
-    if other != rope { line.is_still((old @yard).line(other), @yard.line(other)) }
+fn Summer.work(edit self, loop_id: LoopId) -> List<Delivery> {
+  claim moves_as_one((old @yard).loop(loop_id), @yard.loop(loop_id))
+  claim every other in 0..@yard.loops.size {
+    if other != loop_id { loops.is_still((old @yard).loop(other), @yard.loop(other)) }
   }
 
-  turn = @queues[rope].advance(@tick) else return []
-  if @yard.line(rope).way_to(turn.peg, turn.spot) is some(way) {
-    @yard.haul(rope, way)
+  turn = @queues[loop_id].advance(@tick) else return []
+  if @yard.loop(loop_id).way_to(turn.peg, turn.spot) is some(way) {
+    @yard.haul(loop_id, way)
     return []
   }
 
-  @queues[rope].finish_turn()
-  var deliveries = @stop(rope, turn.who)
-  if @make_room(rope, turn) is some(delivery) { deliveries.push(delivery) }
+  @queues[loop_id].finish_turn()
+  var deliveries = @stop(loop_id, turn.who)
+  if @make_room(loop_id, turn) is some(delivery) { deliveries.push(delivery) }
   deliveries
 }
 
 // When a loop stops, everyone on it takes in the notes within their reach, other than their own.
-fn Summer.stop(edit self, rope: Loop, hauler: Resident) -> List<Delivery> {
+fn Summer.stop(edit self, loop_id: LoopId, hauler: Resident) -> List<Delivery> {
   claim courtyard.are_still(old @yard, @yard)
 
   var deliveries = List<Delivery>()
-  for peg in 0..@yard.line(rope).pegs.size {
-    :note(note) = @yard.line(rope).pegs[peg] else continue
-    receiver = @within_reach(rope, @yard.line(rope).place(peg).spot) else continue
+  for peg in 0..@yard.loop(loop_id).pegs.size {
+    :note(note) = @yard.loop(loop_id).pegs[peg] else continue
+    receiver = @within_reach(loop_id, @yard.loop(loop_id).place(peg).spot) else continue
     wall = @yard.wall(receiver)
     if @yard.can_receive(receiver, note)
         and letters.would_take(@heart(receiver).role, wall, note.tile) {
-      deliveries.push(@deliver(receiver, :peg(rope, peg), hauler))
+      deliveries.push(@deliver(receiver, :peg(loop_id, peg), hauler))
     }
   }
 
   deliveries
 }
 
-fn Summer.within_reach(self, rope: Loop, spot: Int) -> Resident? {
-  for stop, resident in @yard.rig.stops(rope) {
+fn Summer.within_reach(self, loop_id: LoopId, spot: Int) -> Resident? {
+  for stop, resident in @yard.rig.stops(loop_id) {
     if (spot - stop * rigging.span).abs() <= reach(@heart(resident).role.temperament) {
       return resident
     }

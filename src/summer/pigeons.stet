@@ -12,9 +12,9 @@ fn Summer.fly(edit self, bird: Bird) -> Delivery? {
   held = @yard.note_on(:beak(bird))
   var delivery: Delivery? = none
   match perch {
-    :peg(rope, peg) if held is none and @yard.note_on(:peg(rope, peg)) is not none => {
-      @yard.snatch(bird, rope, peg)
-      @queues[rope].forget(peg)
+    :peg(loop_id, peg) if held is none and @yard.note_on(:peg(loop_id, peg)) is not none => {
+      @yard.snatch(bird, loop_id, peg)
+      @queues[loop_id].forget(peg)
     }
     :balcony(receiver) if held is some(note) and @yard.can_receive(receiver, note) => {
       delivery = @deliver(receiver, :beak(bird), none)

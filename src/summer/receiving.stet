@@ -18,9 +18,9 @@ fn Summer.deliver(edit self, receiver: Resident, carrier: Carrier, hauler: Resid
 
   note = @yard.receive(receiver, carrier)
   var clues = Clues { tile: note.tile, hauler }
-  if carrier is :peg(rope, peg) {
-    clues.washing_of = washing_near(@yard.line(rope), peg)
-    @queues[rope].forget(peg)
+  if carrier is :peg(loop_id, peg) {
+    clues.washing_of = washing_near(@yard.loop(loop_id), peg)
+    @queues[loop_id].forget(peg)
   }
 
   edit heart = @hearts[Int(receiver)]
@@ -42,11 +42,11 @@ spec fn is_taken_to_heart(was: Heart, now: Heart, sender: Resident) -> Bool {
 }
 
 // Returns the owner of the laundry that's nearest the peg, if any is nearby.
-fn washing_near(line: Line, peg: Int) -> Resident? {
+fn washing_near(the_loop: Loop, peg: Int) -> Resident? {
   var owner: Resident? = none, nearest = washing_nearby + 1
-  for other, load in line.pegs {
+  for other, load in the_loop.pegs {
     :laundry(garment) = load else continue
-    distance = (line.place(other).spot - line.place(peg).spot).abs()
+    distance = (the_loop.place(other).spot - the_loop.place(peg).spot).abs()
     if distance < nearest {
       owner = garment.owner
       nearest = distance

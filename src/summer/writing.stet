@@ -16,8 +16,8 @@ fn Summer.consider_writing(edit self, writer: Resident) -> Note? {
   claim if result is some(note) {
     note.from == writer
       and (old @yard).wall(writer).slots.has(note.tile)
-      and any rope in 0..@yard.lines.size {
-        @yard.rig.stops(rope).has(writer) and @yard.line(rope).pegs.has(:note(note))
+      and any loop_id in 0..@yard.loops.size {
+        @yard.rig.stops(loop_id).has(writer) and @yard.loop(loop_id).pegs.has(:note(note))
       }
   }
 
@@ -39,7 +39,7 @@ fn Summer.consider_writing(edit self, writer: Resident) -> Note? {
     else return none
   route = letters.route(@yard.rig, writer, to) else return none
   if @queues[route.on].has_most_turns(writer) { return none }
-  peg = bare_peg_at(@yard.line(route.on), route.from_spot) else {
+  peg = @yard.loop(route.on).bare_peg_at(route.from_spot) else {
     @fetch_bare_peg(writer, route.on, route.from_spot)
     return none
   }
@@ -52,10 +52,4 @@ fn Summer.consider_writing(edit self, writer: Resident) -> Note? {
   @queues[route.on].book(Turn { who: writer, peg, spot: route.to_spot, not_before })
   if not @heart(writer).owed.is_empty() { @hearts[Int(writer)].replied() }
   @yard.note_on(:peg(route.on, peg))
-}
-
-fn bare_peg_at(line: Line, spot: Int) -> Int? {
-  Strand.all
-    .map(strand => line.peg_at(Place { strand, spot }))
-    .first_where(peg => line.pegs[peg] is :bare)
 }

@@ -1,4 +1,6 @@
-// A pulley line: one endless rope, with an upper and a lower strand, and pegs fixed along it.
+// A loop is one endless rope over pulleys, with an upper and a lower strand, and pegs fixed along
+// it. `loop` is a reserved word, so a variable that holds one is `the_loop`. Elsewhere, "rope" only
+// means the cord that's painted.
 import ./cast { Resident }
 import ./wall { Tile }
 
@@ -19,7 +21,7 @@ pub spec fn Load.holds(self, tile: Tile) -> Bool { self is :note(note) and note.
 
 pub type Strand = upper | lower
 
-// Spots are counted from the line's first pulley, on both strands.
+// Spots are counted from the loop's first pulley, on both strands.
 pub data Place { strand: Strand, spot: Int }
 
 // Hauling out sends the upper strand away from the first pulley.
@@ -29,24 +31,24 @@ pub table Way | step: Int {
 }
 
 // A peg is known by its index in `pegs`. `turn` is how far round the loop peg 0 has gone.
-pub type Line { pub readonly pegs: List<Load>, pub readonly length: Size, turn: Size }
+pub type Loop { pub readonly pegs: List<Load>, pub readonly length: Size, turn: Size }
   claim @pegs.size == 2 * @length and @turn < @pegs.size
 
-pub fn Line.new(length: Size) -> Line {
+pub fn Loop.new(length: Size) -> Loop {
   require length >= 1
 
-  Line { pegs: List.filled(2 * length, Load.bare), length, turn: 0 }
+  Loop { pegs: List.filled(2 * length, Load.bare), length, turn: 0 }
 }
 
-pub spec fn Line.copies(self, tile: Tile) -> Int { @pegs.count(load => load.holds(tile)) }
+pub spec fn Loop.copies(self, tile: Tile) -> Int { @pegs.count(load => load.holds(tile)) }
 
 // Brings a count of pegs that has gone past either end of the loop, by under one lap, back onto it.
-fn Line.wrapped(self, around: Int) -> Int {
+fn Loop.wrapped(self, around: Int) -> Int {
   if around < 0 { return around + @pegs.size }
   if around >= @pegs.size { around - @pegs.size } else { around }
 }
 
-pub fn Line.place(self, peg: Int) -> Place {
+pub fn Loop.place(self, peg: Int) -> Place {
   require 0 <= peg < @pegs.size
   claim 0 <= result.spot < @length
 
@@ -55,7 +57,7 @@ pub fn Line.place(self, peg: Int) -> Place {
   Place { strand: :lower, spot: @pegs.size - 1 - around }
 }
 
-pub fn Line.peg_at(self, place: Place) -> Int {
+pub fn Loop.peg_at(self, place: Place) -> Int {
   require 0 <= place.spot < @length
   claim 0 <= result < @pegs.size and @place(result) == place
 
@@ -78,18 +80,18 @@ pub spec fn moves_once(from: Place, to: Place, way: Way, length: Int) -> Bool {
   }
 }
 
-pub spec fn is_hauled(was: Line, now: Line, way: Way) -> Bool {
+pub spec fn is_hauled(was: Loop, now: Loop, way: Way) -> Bool {
   now.length == was.length and every peg in 0..was.pegs.size {
     moves_once(was.place(peg), now.place(peg), way, was.length)
   }
 }
 
 // No peg has moved, though notes may have been hung or taken in.
-pub spec fn is_still(was: Line, now: Line) -> Bool {
+pub spec fn is_still(was: Loop, now: Loop) -> Bool {
   now.length == was.length and now.turn == was.turn
 }
 
-pub fn Line.haul(edit self, way: Way) {
+pub fn Loop.haul(edit self, way: Way) {
   claim @pegs == old @pegs and @length == old @length
   claim every peg in 0..@pegs.size { moves_once((old self).place(peg), @place(peg), way, @length) }
 
@@ -97,13 +99,25 @@ pub fn Line.haul(edit self, way: Way) {
 }
 
 // Returns the way to haul that brings the peg nearer to the spot, or none if it's there.
-pub fn Line.way_to(self, peg: Int, spot: Int) -> Way? {
+pub fn Loop.way_to(self, peg: Int, spot: Int) -> Way? {
   place = @place(peg)
   if place.spot == spot { return none }
   if (place.spot < spot) == (place.strand is :upper) { :out } else { :back }
 }
 
-pub fn Line.hang(edit self, peg: Int, load: Load) {
+// Looks on both strands, the upper one first.
+pub fn Loop.bare_peg_at(self, spot: Int) -> Int? {
+  Strand.all.map(strand => @peg_at(Place { strand, spot })).first_where(peg => @pegs[peg] is :bare)
+}
+
+pub fn Loop.nearest_bare_peg(self, spot: Int) -> Int? {
+  List
+    .filled_by(@pegs.size, peg => peg)
+    .filter(peg => @pegs[peg] is :bare)
+    .min_by(peg => (@place(peg).spot - spot).abs())
+}
+
+pub fn Loop.hang(edit self, peg: Int, load: Load) {
   require 0 <= peg < @pegs.size, @pegs[peg] is :bare
   claim @pegs == (old @pegs).with_item_at(peg, load) and @turn == old @turn
   claim every tile: Tile {
@@ -113,7 +127,7 @@ pub fn Line.hang(edit self, peg: Int, load: Load) {
   @pegs[peg] = load
 }
 
-pub fn Line.unpeg(edit self, peg: Int) -> Note {
+pub fn Loop.unpeg(edit self, peg: Int) -> Note {
   require 0 <= peg < @pegs.size, @pegs[peg] is :note(_)
   claim (old @pegs)[peg] == :note(result)
   claim @pegs == (old @pegs).with_item_at(peg, :bare) and @turn == old @turn
