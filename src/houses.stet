@@ -2,7 +2,7 @@
 import splitmix
 import ./canvas { Canvas, Color, black, blend, point, white }
 import ./cast { House, Resident }
-import ./layout { eaves, ground, house_back, house_front, left_of, spot, tile_size }
+import ./layout { eaves, ground, house_back, house_front, left_of, house_point, tile_size }
 import ./wall { Cell, Tile, Wall }
 
 const stone: Color = 0xf3e6cb
@@ -84,7 +84,7 @@ pub fn paint_house(edit canvas: Canvas, house: House) {
   for arch in 0..5 {
     inward = house_back + 42 + arch * 64
     for (radius, color) in [(22, stone_shadow), (18, dark_wood)] {
-      canvas.disc(spot(house, inward, ground - 38), F64(radius), color)
+      canvas.disc(house_point(house, inward, ground - 38), F64(radius), color)
       canvas.rect(left_of(house, inward - radius, 2 * radius), ground - 38, 2 * radius, 38, color)
     }
   }
@@ -96,9 +96,13 @@ fn paint_roof(edit canvas: Canvas, house: House) {
   for course in 0..4 {
     y = eaves - 17 - course * 10
     for inward in house_back + 7 * course..=house_front + 10 - 7 * course by 14 {
-      canvas.oval(spot(house, inward, y + 2), point(8.0, 8.0), blend(terracotta, black, 0.35))
       canvas.oval(
-        spot(house, inward, y),
+        house_point(house, inward, y + 2),
+        point(8.0, 8.0),
+        blend(terracotta, black, 0.35),
+      )
+      canvas.oval(
+        house_point(house, inward, y),
         point(7.0, 8.0),
         blend(terracotta, white, 0.06 * F64((inward + course) % 3)),
       )

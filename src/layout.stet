@@ -2,7 +2,7 @@
 import ./canvas { Point, point }
 import ./cast { House, Resident, Storey }
 import ./loops { Place }
-import ./rigging { LoopId, Rigging, span }
+import ./rigging { LoopId, Rigging, spots_per_span }
 import ./wall { Cell }
 
 pub const width = 1280
@@ -27,7 +27,7 @@ pub const ground = 966
 pub fn storey_top(storey: Storey) -> Int { eaves + storey * storey_height }
 
 // Returns the point that's `inward` from the house's side of the frame.
-pub fn spot(house: House, inward: Int, y: Int) -> Point {
+pub fn house_point(house: House, inward: Int, y: Int) -> Point {
   point(F64(if house is :west { inward } else { width - inward }), F64(y))
 }
 
@@ -49,12 +49,12 @@ pub fn balcony_floor(owner: Resident) -> Int { storey_top(owner.storey) + wall_h
 // A balcony's pulleys are on one post, in the order of their loops.
 pub fn pulley(rig: Rigging, owner: Resident, loop_id: LoopId) -> Point {
   below = rig.loops_of(owner).count(other => other > loop_id)
-  spot(owner.house, balcony_front, balcony_floor(owner) - 52 - 24 * below)
+  house_point(owner.house, balcony_front, balcony_floor(owner) - 52 - 24 * below)
 }
 
 // Returns how much lower the east end is than the west, of the span that leads up to a spot.
 pub fn fall_at(rig: Rigging, loop_id: LoopId, spot: Int) -> F64 {
-  stop = max(spot - 1, 0) / span
+  stop = max(spot - 1, 0) / spots_per_span
   run = pulley(rig, rig.stops(loop_id)[stop + 1], loop_id)
     - pulley(rig, rig.stops(loop_id)[stop], loop_id)
   if run.x > 0.0 { run.y } else { -run.y }
@@ -63,8 +63,8 @@ pub fn fall_at(rig: Rigging, loop_id: LoopId, spot: Int) -> F64 {
 // Returns where a place on a loop is. The rope sags a little between its pulleys.
 pub fn on_rope(rig: Rigging, loop_id: LoopId, place: Place) -> Point {
   stops = rig.stops(loop_id)
-  stop = min(place.spot / span, stops.size - 2)
-  share = F64(place.spot - stop * span) / F64(span)
+  stop = min(place.spot / spots_per_span, stops.size - 2)
+  share = F64(place.spot - stop * spots_per_span) / F64(spots_per_span)
   sag = 56.0 * share * (1.0 - share)
   offset = if place.strand is :upper { -pulley_radius } else { pulley_radius }
   pulley(rig, stops[stop], loop_id).mix(pulley(rig, stops[stop + 1], loop_id), share)
@@ -75,8 +75,8 @@ test "both strands touch the pulley of every balcony that a loop serves" {
   rig = rigging.usual
   loop_id = each(rig.loop_ids())
   for stop, owner in rig.stops(loop_id) {
-    upper = on_rope(rig, loop_id, Place { strand: :upper, spot: stop * span })
-    lower = on_rope(rig, loop_id, Place { strand: :lower, spot: stop * span })
+    upper = on_rope(rig, loop_id, Place { strand: :upper, spot: stop * spots_per_span })
+    lower = on_rope(rig, loop_id, Place { strand: :lower, spot: stop * spots_per_span })
     expect upper.mix(lower, 0.5) == pulley(rig, owner, loop_id) and lower.y - upper.y == 14.0
   }
 }

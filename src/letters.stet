@@ -61,7 +61,7 @@ pub fn route(rig: Rigging, from: Resident, to: Resident) -> Route? {
     for stop, neighbor in stops {
       if neighbor == from { continue }
       miss = neighbor.distance_to(to)
-      routes.push((miss, Route { on: loop_id, from_spot, to_spot: stop * rigging.span }))
+      routes.push((miss, Route { on: loop_id, from_spot, to_spot: stop * rigging.spots_per_span }))
     }
   }
 

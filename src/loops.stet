@@ -30,14 +30,14 @@ pub table Way | step: Int {
   back        | -1
 }
 
-// A peg is known by its index in `pegs`. `turn` is how far round the loop peg 0 has gone.
-pub type Loop { pub readonly pegs: List<Load>, pub readonly length: Size, turn: Size }
-  claim @pegs.size == 2 * @length and @turn < @pegs.size
+// A peg is known by its index in `pegs`. `rotation` is how far round the loop peg 0 has gone.
+pub type Loop { pub readonly pegs: List<Load>, pub readonly length: Size, rotation: Size }
+  claim @pegs.size == 2 * @length and @rotation < @pegs.size
 
 pub fn Loop.new(length: Size) -> Loop {
   require length >= 1
 
-  Loop { pegs: List.filled(2 * length, Load.bare), length, turn: 0 }
+  Loop { pegs: List.filled(2 * length, Load.bare), length, rotation: 0 }
 }
 
 pub spec fn Loop.copies(self, tile: Tile) -> Int { @pegs.count(load => load.holds(tile)) }
@@ -52,7 +52,7 @@ pub fn Loop.place(self, peg: Int) -> Place {
   require 0 <= peg < @pegs.size
   claim 0 <= result.spot < @length
 
-  around = @wrapped(peg + @turn)
+  around = @wrapped(peg + @rotation)
   if around < @length { return Place { strand: :upper, spot: around } }
   Place { strand: :lower, spot: @pegs.size - 1 - around }
 }
@@ -67,7 +67,7 @@ pub fn Loop.peg_at(self, place: Place) -> Int {
   }
 
   around = if place.strand is :upper { place.spot } else { @pegs.size - 1 - place.spot }
-  @wrapped(around - @turn)
+  @wrapped(around - @rotation)
 }
 
 // A peg moves one spot with its strand, or else goes round the end pulley onto the other strand.
@@ -88,14 +88,14 @@ pub spec fn is_hauled(was: Loop, now: Loop, way: Way) -> Bool {
 
 // No peg has moved, though notes may have been hung or taken in.
 pub spec fn is_still(was: Loop, now: Loop) -> Bool {
-  now.length == was.length and now.turn == was.turn
+  now.length == was.length and now.rotation == was.rotation
 }
 
 pub fn Loop.haul(edit self, way: Way) {
   claim @pegs == old @pegs and @length == old @length
   claim every peg in 0..@pegs.size { moves_once((old self).place(peg), @place(peg), way, @length) }
 
-  @turn = @wrapped(@turn + way.step)
+  @rotation = @wrapped(@rotation + way.step)
 }
 
 // Returns the way to haul that brings the peg nearer to the spot, or none if it's there.
@@ -119,7 +119,7 @@ pub fn Loop.nearest_bare_peg(self, spot: Int) -> Int? {
 
 pub fn Loop.hang(edit self, peg: Int, load: Load) {
   require 0 <= peg < @pegs.size, @pegs[peg] is :bare
-  claim @pegs == (old @pegs).with_item_at(peg, load) and @turn == old @turn
+  claim @pegs == (old @pegs).with_item_at(peg, load) and @rotation == old @rotation
   claim every tile: Tile {
     @copies(tile) == (old self).copies(tile) + Int(load.holds(tile))
   }
@@ -130,7 +130,7 @@ pub fn Loop.hang(edit self, peg: Int, load: Load) {
 pub fn Loop.unpeg(edit self, peg: Int) -> Note {
   require 0 <= peg < @pegs.size, @pegs[peg] is :note(_)
   claim (old @pegs)[peg] == :note(result)
-  claim @pegs == (old @pegs).with_item_at(peg, :bare) and @turn == old @turn
+  claim @pegs == (old @pegs).with_item_at(peg, :bare) and @rotation == old @rotation
   claim every tile: Tile {
     @copies(tile) == (old self).copies(tile) - Int(tile == result.tile)
   }

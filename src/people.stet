@@ -2,7 +2,7 @@
 import ./canvas { Canvas, Color, Point, black, blend, point, white }
 import ./cast { House, Resident }
 import ./courtyard { Bird }
-import ./layout { balcony_front, house_front, left_of, spot }
+import ./layout { balcony_front, house_front, left_of, house_point }
 import ./lettering
 import ./pigeon { Perch }
 import ./rigging { LoopId }
@@ -42,12 +42,12 @@ pub fn paint_balcony(edit canvas: Canvas, season: Summer, owner: Resident) {
   for stripe in 0..6 {
     color = if stripe % 2 == 0 { owner.color } else { white }
     canvas.rect(left_of(house, house_front + 10 * stripe, 10), floor - 111, 10, 9, color)
-    canvas.disc(spot(house, house_front + 10 * stripe + 5, floor - 102), 5.0, color)
+    canvas.disc(house_point(house, house_front + 10 * stripe + 5, floor - 102), 5.0, color)
   }
 
   for loop_id in season.yard.rig.loops_of(owner) {
     canvas.stroke(
-      spot(house, balcony_front, floor),
+      house_point(house, balcony_front, floor),
       layout.pulley(season.yard.rig, owner, loop_id),
       3.0,
       iron,
@@ -80,7 +80,7 @@ data Pose { facing: F64, hauled: LoopId?, waist: Point, head: Point }
 fn Pose.new(season: Summer, who: Resident) -> Pose {
   facing = if who.house is :west { 1.0 } else { -1.0 }
   hauled = season.yard.rig.loop_ids().first_where(loop_id => season.hauler(loop_id) == who)
-  waist = spot(who.house, house_front + 34, layout.balcony_floor(who) - 26)
+  waist = house_point(who.house, house_front + 34, layout.balcony_floor(who) - 26)
   lean = if hauled is none { 0.0 } else { 3.0 * facing }
   Pose { facing, hauled, waist, head: waist + point(lean, -38.0) }
 }
@@ -172,10 +172,12 @@ pub fn paint_daydream(edit canvas: Canvas, season: Summer, who: Resident) {
 fn perch_point(season: Summer, perch: Perch) -> Point {
   match perch {
     // The pigeons take the two roofs in turn, each farther back than the last.
-    :roof(bird) => spot(House.all[bird % 2], house_front - 40 - 50 * (bird / 2), layout.eaves - 55)
+    :roof(bird) =>
+      house_point(House.all[bird % 2], house_front - 40 - 50 * (bird / 2), layout.eaves - 55)
     :peg(loop_id, peg) =>
       layout.on_rope(season.yard.rig, loop_id, season.yard.loop(loop_id).place(peg))
-    :balcony(owner) => spot(owner.house, balcony_front - 14, layout.balcony_floor(owner) - 29)
+    :balcony(owner) =>
+      house_point(owner.house, balcony_front - 14, layout.balcony_floor(owner) - 29)
   }
 }
 

@@ -4,7 +4,7 @@ import ./loops { Garment }
 import ./mistake { Mistake }
 
 // How many spots there are from one pulley to the next.
-pub const span = 16
+pub const spots_per_span = 16
 
 const most_loops = 6
 const most_loops_at_balcony = 3
@@ -21,7 +21,7 @@ pub fn Washing.peg(self) -> Int { @sunny_spot }
 
 // The widest garment overhangs a balcony from up to two spots away.
 pub fn Washing.is_at_balcony(self) -> Bool {
-  min(@sunny_spot % span, span - @sunny_spot % span) <= 2
+  min(@sunny_spot % spots_per_span, spots_per_span - @sunny_spot % spots_per_span) <= 2
 }
 
 // Each of the loops is given by its stops: the balconies that it serves.
@@ -111,11 +111,13 @@ pub fn Rigging.loop_ids(self) -> List<LoopId> { List.filled_by(@loops.size, loop
 // The balconies that the loop serves, from its first pulley to its last.
 pub fn Rigging.stops(self, loop_id: LoopId) -> [Resident] { @loops[loop_id] }
 
-pub fn Rigging.length(self, loop_id: LoopId) -> Size { (@stops(loop_id).size - 1) * span + 1 }
+pub fn Rigging.length(self, loop_id: LoopId) -> Size {
+  (@stops(loop_id).size - 1) * spots_per_span + 1
+}
 
 // Returns the spot at the resident's balcony, or none if the loop doesn't go there.
 pub fn Rigging.spot_of(self, loop_id: LoopId, resident: Resident) -> Int? {
-  @stops(loop_id).find(resident).map(stop => stop * span)
+  @stops(loop_id).find(resident).map(stop => stop * spots_per_span)
 }
 
 pub fn Rigging.washing_on(self, loop_id: LoopId) -> List<Washing> {

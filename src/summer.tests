@@ -73,7 +73,7 @@ test "when a loop stops, a note is taken by whoever can reach it, unless they se
     spot = min(peg, 97 - peg)
     nearest = rigging.usual.stops(loop_id)[(spot + 8) / 16]
     is_taken = nearest != sender and min(spot % 16, 16 - spot % 16) <= stretch_of(nearest)
-    expect summer.stop(loop_id, sender).map(got => got.receiver)
+    expect summer.take_in_notes(loop_id, sender).map(got => got.receiver)
       == if is_taken { [nearest] } else { [] }
   }
 }
@@ -91,7 +91,7 @@ test "the faithful take back a tile of their own" {
   var summer = Summer(1)
   summer.hand_over(:bruno, :cleo, 1)
   summer.yard.send(:cleo, 0, :bruno, attic, 16)
-  expect summer.stop(attic, :cleo).map(got => got.receiver) == [:bruno]
+  expect summer.take_in_notes(attic, :cleo).map(got => got.receiver) == [:bruno]
 }
 
 test "every delivery of a summer follows the rules" (seed: Int) {

@@ -29,13 +29,13 @@ fn Summer.work(edit self, loop_id: LoopId) -> List<Delivery> {
   }
 
   @queues[loop_id].finish_turn()
-  var deliveries = @stop(loop_id, turn.who)
+  var deliveries = @take_in_notes(loop_id, turn.who)
   if @make_room(loop_id, turn) is some(delivery) { deliveries.push(delivery) }
   deliveries
 }
 
 // When a loop stops, everyone on it takes in the notes within their reach, other than their own.
-fn Summer.stop(edit self, loop_id: LoopId, hauler: Resident) -> List<Delivery> {
+fn Summer.take_in_notes(edit self, loop_id: LoopId, hauler: Resident) -> List<Delivery> {
   claim courtyard.are_still(old @yard, @yard)
 
   var deliveries = List<Delivery>()
@@ -54,7 +54,7 @@ fn Summer.stop(edit self, loop_id: LoopId, hauler: Resident) -> List<Delivery> {
 
 fn Summer.within_reach(self, loop_id: LoopId, spot: Int) -> Resident? {
   for stop, resident in @yard.rig.stops(loop_id) {
-    if (spot - stop * rigging.span).abs() <= reach(@heart(resident).role.temperament) {
+    if (spot - stop * rigging.spots_per_span).abs() <= reach(@heart(resident).role.temperament) {
       return resident
     }
   }
