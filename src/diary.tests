@@ -1,4 +1,5 @@
 // A summer run straight through, a day at a time, with no film. Films are compared with it.
+import ./samples { usual_summer }
 import ./summer { Delivery, Summer }
 
 // `told` has each delivery so far, with the day that it was made on.
@@ -6,7 +7,7 @@ pub data Diary { season: Summer, told: List<(Int, Delivery)> }
 
 // Stops after some ticks. If that's the end of the last day, the loops are cleared too.
 pub fn diary_until(seed: Int, days: Int, ticks: Int) -> Diary {
-  var diary = Diary { season: Summer(seed), told: [] }, left = ticks
+  var diary = Diary { season: usual_summer(seed), told: [] }, left = ticks
   for day in 1..=days {
     for _ in 0..300 {
       if left == 0 { return diary }
@@ -15,6 +16,6 @@ pub fn diary_until(seed: Int, days: Int, ticks: Int) -> Diary {
     }
   }
 
-  for got in diary.season.end() { diary.told.push((days, got)) }
+  for got in diary.season.end(keeper: none) { diary.told.push((days, got)) }
   diary
 }

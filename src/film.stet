@@ -33,7 +33,7 @@ pub type Film {
   pub readonly keeper: Resident?,
 }
 
-pub fn Film.new(seed: Int, schedule: Schedule, plan: Plan = Plan.usual()) -> Film {
+pub fn Film.new(seed: Int, schedule: Schedule, plan: Plan) -> Film {
   claim identical(result.season, Summer(seed, plan)) and result.schedule == schedule
   claim result.keeper == plan.keeper
 

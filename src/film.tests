@@ -14,7 +14,7 @@ expect Schedule { days: 1, from_day: 1, frames: 10_000 }.file_name(7) == "frame-
 expect Schedule { days: 1, from_day: 1, frames: 10_001 }.file_name(7) == "frame-00007.ppm"
 
 fn story(seed: Int, frames: Count) -> List<(Int, Delivery)> {
-  var film = Film(seed, Schedule { days: 2, from_day: 1, frames })
+  var film = Film(seed, Schedule { days: 2, from_day: 1, frames }, Plan.usual())
   var told = List<(Int, Delivery)>()
   for frame in 0..frames {
     film.wind_to(frame, (day, delivery) => told.push((day, delivery)))
@@ -39,7 +39,8 @@ test "each frame stops the same summer, and each delivery has the day that it wa
   frames: Handful,
 ) {
   days = from_day + days_shown - 1
-  var film = Film(seed, Schedule { days, from_day, frames }), told = List<(Int, Delivery)>()
+  var film = Film(seed, Schedule { days, from_day, frames }, Plan.usual())
+  var told = List<(Int, Delivery)>()
   for frame in 0..frames {
     film.wind_to(frame, (day, delivery) => told.push((day, delivery)))
 

@@ -17,7 +17,7 @@ pub type Gossip {
   beginnings: Map<(Int, Int), Delivery> = Map(),
 }
 
-pub fn Gossip.new(plan: Plan = Plan.usual()) -> Gossip { Gossip { headline: first_word(plan) } }
+pub fn Gossip.new(plan: Plan) -> Gossip { Gossip { headline: first_word(plan) } }
 
 fn first_word(plan: Plan) -> Text {
   if plan.role(:ada).sweetheart == :bruno

@@ -1,6 +1,7 @@
 import ./canvas { Canvas, white }
 import ./lettering
 import ./loops { Note }
+import ./samples { usual_summer }
 import ./wall { Tile, Wall }
 
 const plain = Tile { home: :ada, first_slot: 40 }
@@ -12,7 +13,7 @@ fn delivery(from: Resident, to: Resident, receiver: Resident, supposed: Resident
 
 // Returns the news when Cleo falls for Dario, after a first delivery between the two.
 fn news_after(first: Delivery) -> Text? {
-  var gossip = Gossip()
+  var gossip = Gossip(Plan.usual())
   expect gossip.hear(first) is none
   gossip.hear(Delivery { ..delivery(:dario, :cleo, :cleo, :dario), is_new_love: true })
 }
@@ -31,7 +32,7 @@ test "a romance is traced to the first tile between the two, whichever of them g
 }
 
 test "a romance that began with a mistaken sender says so, though a pigeon took the tile astray" {
-  var gossip = Gossip()
+  var gossip = Gossip(Plan.usual())
   _ = gossip.hear(Delivery { ..delivery(:ada, :bruno, :nonna, :gilda), by_pigeon: true })
   expect gossip.hear(Delivery { ..delivery(:nonna, :gilda, :gilda, :nonna), is_new_love: true })
     == "Gilda falls for Nonna. It began when Nonna mistook a tile from Ada for Gilda's."
@@ -43,7 +44,7 @@ test "however a romance began, the gossip names both people in saying so" {
   for from in Resident.all {
     for to in Resident.all {
       for by_pigeon in [false, true] {
-        var gossip = Gossip()
+        var gossip = Gossip(Plan.usual())
         first = Delivery { ..delivery(from, to, receiver, supposed), by_pigeon, is_new_love: true }
         answer = Delivery { ..delivery(receiver, supposed, supposed, receiver), is_new_love: true }
         for got in [first, answer] {
@@ -64,7 +65,7 @@ test "the grandmother's pink is news now and then" {
     note: Note { tile, from: :fede, to: :elio },
   }
 
-  var gossip = Gossip()
+  var gossip = Gossip(Plan.usual())
   expect gossip.hear(delivery(:fede, :nonna, :nonna, :elio)) is none
   expect List.filled_by(49, _ => gossip.hear(pink)).filter_map(news => news) == [
     "Nonna has had 1 pink tile. She only wanted to dry her sheets.",
@@ -82,7 +83,7 @@ test "every romance can be lettered, and fits in a caption beside a five-digit d
   for receiver in Resident.all {
     for supposed in Resident.all {
       for by_pigeon in [false, true] {
-        var gossip = Gossip()
+        var gossip = Gossip(Plan.usual())
         got = Delivery { ..delivery(from, to, receiver, supposed), by_pigeon, is_new_love: true }
         news = gossip.hear(got) else panic("a new love is news")
         lettering.write(edit paper, 0, 0, news, white)
@@ -93,7 +94,7 @@ test "every romance can be lettered, and fits in a caption beside a five-digit d
 }
 
 test "the account has a row for each wall" {
-  rows = account(Summer(1)).lines()
+  rows = account(usual_summer(1)).lines()
   expect rows.size == 13
   expect rows[0].words().list()[..5] == ["Wall", "of", "Loves", "Ada", "Bruno"]
   expect rows[2].words().list().join(" ") == "Bruno Ada . 293 . . . . . . . . . . 27"

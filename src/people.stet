@@ -220,10 +220,3 @@ pub fn paint_pigeon(edit canvas: Canvas, season: Summer, bird: Bird) {
     ropes.paint_loose_tile(edit canvas, head + ahead * 10.0 - up * 5.0, note.tile)
   }
 }
-
-test "a resident daydreams in their sweetheart's color, and only if they have one" {
-  var canvas = Canvas(layout.width, layout.height)
-  for owner in Resident.all { paint_balcony(edit canvas, Summer(1), owner) }
-  expect canvas.pixel(411, layout.balcony_floor(:ada) - 83) == Resident.bruno.color
-  expect canvas.pixel(411, layout.balcony_floor(:cleo) - 83) == black
-}

@@ -3,7 +3,7 @@ import sha256
 import ./canvas { Point }
 import ./loops
 import ./plans
-import ./samples { usual_loops }
+import ./samples { usual_loops, usual_summer }
 import ./viewer { Hue, Sighting }
 import ./wall { Tile }
 import ./pigeon
@@ -79,7 +79,7 @@ fn colors_in(frame: Canvas) -> List<canvas.Color> {
 
 test "the last frame shows all 3,840 tiles, each in its place" {
   var season = summer_after(each(1..=3), each(1, 7, 60) * summer.ticks_per_day)
-  _ = season.end()
+  _ = season.end(keeper: none)
   expect season.yard.walls.sum(wall => wall.count(_ => true)) == 3840
   frame = paint(season, 1.0, "Day 60", "The end.")
   expect_true_record(season, frame)
@@ -126,7 +126,7 @@ test "in mid-summer, with tiles on pegs and in both beaks, a frame has the tiles
 
   colors = colors_in(paint(season, 0.5, "", ""))
   expect colors.size == 3840
-  expect colors == colors_in(paint(Summer(1), 0.0, "", ""))
+  expect colors == colors_in(paint(usual_summer(1), 0.0, "", ""))
 }
 
 test "a tile is a shade of its first owner's color, or of their pink" {
@@ -147,7 +147,7 @@ test "a tile's color says whose it was" {
 
 test "each balcony and its curtains keep their owner's color, whatever becomes of the wall" {
   var season = summer_after(1, 60 * summer.ticks_per_day)
-  _ = season.end()
+  _ = season.end(keeper: none)
   frame = paint(season, 1.0, "", "")
   for owner in Resident.all {
     for (inward, down) in [(350, 117), (156, 40)] {
@@ -158,7 +158,7 @@ test "each balcony and its curtains keep their owner's color, whatever becomes o
 }
 
 test "the date and the caption are lettered along the bottom" {
-  frame = paint(Summer(1), 0.0, "Day 7", "Ada loves Bruno.")
+  frame = paint(usual_summer(1), 0.0, "Day 7", "Ada loves Bruno.")
   var band = Canvas(1280, 33)
   band.rect(0, 0, 1280, 33, 0x33262b)
   lettering.write(edit band, 14, 10, "Day 7", 0xffa6c9)
@@ -183,8 +183,8 @@ fn digest_without_ropes(take frame: Canvas) -> Text {
 // These digests were taken before there were plans.
 test "apart from their ropes, the usual summer's frames are as they always were" {
   var season = summer_after(1, 9008)
-  frames = [paint(Summer(1), 0.0, "", ""), paint(season, 0.5, "", "")]
-  _ = season.end()
+  frames = [paint(usual_summer(1), 0.0, "", ""), paint(season, 0.5, "", "")]
+  _ = season.end(keeper: none)
   expect (frames[..] + [paint(season, 1.0, "", "")]).map(frame => digest_without_ropes(frame))
     == ["632b04457020d20e", "be8209fb2f4ec75b", "46ad901ca3e039d2"]
 }
@@ -225,7 +225,7 @@ test "a plan's first and last frames show its washing in the sun, and its sweeth
   plan = plans.parse(samples.crowded)
   days = each(0, 3, 30)
   var season = summer_after(1, days * summer.ticks_per_day, plan)
-  if days > 0 { _ = season.end() }
+  if days > 0 { _ = season.end(keeper: none) }
   frame = paint(season, 0.5, "", "")
   seen = plan.rig.washing.filter(item => {
     hooks = loops.Strand.all.map(
@@ -248,7 +248,7 @@ test "each pigeon starts and ends in its own place on a roof" {
   count = each(0..=6)
   ticks = each(0, 4000)
   var season = summer_after(1, ticks, plans.parse("pigeons {count}"))
-  if ticks > 0 { _ = season.end() }
+  if ticks > 0 { _ = season.end(keeper: none) }
   var birds = List<Point>()
   for neck in viewer.pigeon_necks(paint(season, 0.5, "", "")) {
     if birds.all(bird => (bird - neck).length() > 40.0) { birds.push(neck) }
@@ -265,7 +265,7 @@ test "whatever the plan, no wall is hidden, and the last frame shows all 3,840 t
   set_time_limit(120s)
   var season = summer_after(seed, ticks, samples.random_plan(seed))
   expect_true_record(season, paint(season, 0.5, "", ""))
-  _ = season.end()
+  _ = season.end(keeper: none)
   frame = paint(season, 1.0, "", "")
   expect_true_record(season, frame)
   expect viewer.tiles_in(frame).size == 3840

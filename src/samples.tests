@@ -4,6 +4,9 @@ import ./cast { Resident }
 import ./loops { Garment }
 import ./plans { Plan }
 import ./rigging { LoopId }
+import ./summer { Summer }
+
+pub fn usual_summer(seed: Int) -> Summer { Summer(seed, Plan.usual()) }
 
 // The usual loops.
 pub const attic: LoopId = 0

@@ -46,7 +46,7 @@ pub type Summer {
     every tile: Tile { @yard.copies(tile) == (old @yard).copies(tile) }
   }
 
-pub fn Summer.new(seed: Int, plan: Plan = Plan.usual()) -> Summer {
+pub fn Summer.new(seed: Int, plan: Plan) -> Summer {
   claim result.yard.rig == plan.rig and result.yard.pigeon_count() == plan.pigeons
   claim every owner: Resident { result.heart(owner).role == plan.role(owner) }
 

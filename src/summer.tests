@@ -1,4 +1,4 @@
-import ./samples { attic, middle, usual_loops }
+import ./samples { attic, middle, usual_loops, usual_summer }
 
 // Pegs a note at the sender's balcony on the upper strand, and books a turn to haul it at once.
 fn Summer.post(edit self, from: Resident, to: Resident) {
@@ -16,7 +16,7 @@ fn Summer.work_for(edit self, loop_id: LoopId, ticks: Int) -> List<Delivery> {
 }
 
 test "Ada hauls her note to Bruno, and so delivers his to Cleo, who thinks it's from Ada" {
-  var summer = Summer(1)
+  var summer = usual_summer(1)
   summer.post(:ada, :bruno)
   summer.post(:bruno, :ada)
   deliveries = summer.work_for(attic, 100)
@@ -27,7 +27,7 @@ test "Ada hauls her note to Bruno, and so delivers his to Cleo, who thinks it's 
 }
 
 test "a note that arrives beside the underpants is put down to the uncle" {
-  var summer = Summer(1)
+  var summer = usual_summer(1)
   for _ in 0..7 { summer.yard.haul(middle, :out) }  // They're now two spots from Ines's pulley.
   summer.post(:ines, :gilda)
   deliveries = summer.work_for(middle, 100)
@@ -36,7 +36,7 @@ test "a note that arrives beside the underpants is put down to the uncle" {
 }
 
 test "a note stays on the loop if the wall it reaches is full" {
-  var summer = Summer(1)
+  var summer = usual_summer(1)
   for slot in 100..128 {
     summer.yard.send(:ada, slot, :bruno, attic, 0)
     _ = summer.yard.receive(:bruno, :peg(attic, 0))
@@ -64,7 +64,7 @@ table stretch_of(resident: Resident) -> Int {
 test "when a loop stops, a note is taken by whoever can reach it, unless they sent it" {
   loop_id = each(usual_loops)
   sender = each(rigging.usual.stops(loop_id)[..2])  // If a couple is on the loop, it's one of them.
-  fresh = Summer(1)
+  fresh = usual_summer(1)
   for peg, load in fresh.yard.loop(loop_id).pegs {
     if load is not :bare { continue }
     var summer = copy fresh
@@ -79,7 +79,7 @@ test "when a loop stops, a note is taken by whoever can reach it, unless they se
 }
 
 test "the faithful leave a stranger's tile on the loop, until their wall has 44 gaps" {
-  var summer = Summer(1)
+  var summer = usual_summer(1)
   gaps = each(43, 44)
   summer.hand_over(:bruno, :milo, gaps - 28)
   summer.post(:cleo, :bruno)
@@ -88,14 +88,14 @@ test "the faithful leave a stranger's tile on the loop, until their wall has 44 
 }
 
 test "the faithful take back a tile of their own" {
-  var summer = Summer(1)
+  var summer = usual_summer(1)
   summer.hand_over(:bruno, :cleo, 1)
   summer.yard.send(:cleo, 0, :bruno, attic, 16)
   expect summer.take_in_notes(attic, :cleo).map(got => got.receiver) == [:bruno]
 }
 
 test "every delivery of a summer follows the rules" (seed: Int) {
-  var summer = Summer(seed), count = 0
+  var summer = usual_summer(seed), count = 0
   for _ in 0..12 * ticks_per_day {
     var loves = summer.hearts.map(heart => heart.sweetheart)
     before = copy summer.yard.loops
@@ -124,7 +124,7 @@ test "every delivery of a summer follows the rules" (seed: Int) {
 }
 
 test "a note is pegged at its sender's balcony" (seed: Int) {
-  var summer = Summer(seed)
+  var summer = usual_summer(seed)
   for _ in 0..5 * ticks_per_day {
     before = notes_out(summer)
     _ = summer.step()
@@ -140,7 +140,7 @@ test "a note is pegged at its sender's balcony" (seed: Int) {
 
 test "replies don't dry up in a long summer, and no note comes back to its sender" {
   set_time_limit(120s)
-  var summer = Summer(3), last_heard = Resident.all.map(_ => 0), nonnas_pinks = 0
+  var summer = usual_summer(3), last_heard = Resident.all.map(_ => 0), nonnas_pinks = 0
   for day in 1..=1500 {
     for _ in 0..ticks_per_day {
       for got in summer.step() {
@@ -160,7 +160,7 @@ test "replies don't dry up in a long summer, and no note comes back to its sende
 }
 
 test "in a tick, a loop moves by at most one spot, and only if someone has hold of it" (seed: u8) {
-  var summer = Summer(seed)
+  var summer = usual_summer(seed)
   for _ in 0..2 * ticks_per_day {
     before = usual_loops.map(loop_id => summer.yard.loop(loop_id).place(0).spot)
     places = usual_loops.map(loop_id => summer.yard.loop(loop_id).place(0))
@@ -175,7 +175,7 @@ test "in a tick, a loop moves by at most one spot, and only if someone has hold 
 }
 
 test "every tile that's received is answered, in order, to its supposed sender" {
-  var summer = Summer(each(1..4))
+  var summer = usual_summer(each(1..4))
   var expected = Resident.all.map(_ => List<Resident>())
   var replies = 0
   for _ in 0..20 * ticks_per_day {
@@ -198,7 +198,7 @@ fn notes_out(summer: Summer) -> List<Note> {
 }
 
 test "a pigeon's note is delivered with no hauler to blame" {
-  var summer = Summer(1)
+  var summer = usual_summer(1)
   summer.post(:ada, :bruno)
   summer.flights[0] = pigeon.Flight { from: :roof(0), to: :peg(attic, 0), elapsed: 0 }
   var deliveries = List<Delivery>()
@@ -214,12 +214,13 @@ type Ticks = Int where 0 <= it <= 10 * ticks_per_day
 
 // The model is only a list of who has each tile.
 test "in the end, each tile is with the last person who received it" (seed: Int, ticks: Ticks) {
-  var summer = Summer(seed), holders = Map<Tile, Resident>()
+  var summer = usual_summer(seed), holders = Map<Tile, Resident>()
   for owner in Resident.all {
     for tile in summer.yard.wall(owner).slots.filter_map(held => held) { holders[tile] = owner }
   }
 
-  deliveries = List.filled_by(ticks, _ => summer.step()).flat_map(batch => batch) + summer.end()
+  deliveries =
+    List.filled_by(ticks, _ => summer.step()).flat_map(batch => batch) + summer.end(keeper: none)
   for got in deliveries {
     expect holders.get(got.note.tile) == got.note.from and got.receiver != got.note.from
     holders[got.note.tile] = got.receiver
@@ -236,18 +237,18 @@ test "in the end, each tile is with the last person who received it" (seed: Int,
 }
 
 test "on the last evening, all the washing is hauled back into the sun, however it was left" {
-  var summer = Summer(1)
+  var summer = usual_summer(1)
   loop_id = each(usual_loops)
   for _ in 0..each(0..2 * rigging.usual.length(loop_id)) { summer.yard.haul(loop_id, :out) }
 
-  _ = summer.end()
+  _ = summer.end(keeper: none)
   for item in rigging.usual.washing {
     expect summer.yard.loop(item.on).place(item.peg()).spot == item.sunny_spot
   }
 }
 
 test "a last note for a full wall goes across the way" {
-  var summer = Summer(1)
+  var summer = usual_summer(1)
   for slot in 100..128 {
     summer.yard.send(:ada, slot, :cleo, attic, 0)
     _ = summer.yard.receive(:cleo, :peg(attic, 0))
@@ -255,19 +256,19 @@ test "a last note for a full wall goes across the way" {
 
   summer.post(:ada, :cleo)
   summer.post(:lupe, :milo)
-  expect summer.end().map(got => got.receiver) == [:dario, :milo]
+  expect summer.end(keeper: none).map(got => got.receiver) == [:dario, :milo]
 }
 
 test "a last note for a full wall doesn't go back to its sender, even from across the way" {
-  var summer = Summer(1)
+  var summer = usual_summer(1)
   summer.hand_over(:ada, :gilda, 28)
   summer.post(:nonna, :gilda)
-  expect summer.end().map(got => got.receiver) == [:fede]
+  expect summer.end(keeper: none).map(got => got.receiver) == [:fede]
 }
 
 // These are tendencies and not laws, so they're tried on fixed seeds, with room to spare.
 test "sixty days tell the story in the brief" {
-  var summer = Summer(each(1..=12)), first_loves = Map<Resident, Int>()
+  var summer = usual_summer(each(1..=12)), first_loves = Map<Resident, Int>()
   for _ in 0..60 * ticks_per_day {
     for got in summer.step() {
       if got.is_new_love {
@@ -276,7 +277,7 @@ test "sixty days tell the story in the brief" {
     }
   }
 
-  _ = summer.end()
+  _ = summer.end(keeper: none)
 
   // Romance reaches all seven who are free, but not at once.
   days = first_loves.values()
@@ -321,7 +322,7 @@ test "any washing starts and ends in the sun, wherever it's hung and however the
   for _ in 0..34 {
     summer.yard.haul(0, :out)
     var ended = copy summer
-    _ = ended.end()
+    _ = ended.end(keeper: none)
     expect is_all_sunny(ended)
   }
 }
@@ -340,20 +341,20 @@ test "a last note stays on its sender's chain of loops, until all of those walls
   if full >= 1 { summer.hand_over(:elio, :cleo, 28) }
   if full == 2 { summer.hand_over(:fede, :bruno, 28) }
   summer.post(:ada, :milo)
-  expect summer.end().map(got => got.receiver) == [[Resident.cleo, :bruno, :milo][full]]
+  expect summer.end(keeper: none).map(got => got.receiver) == [[Resident.cleo, :bruno, :milo][full]]
 }
 
 test "of two who are as near, the one upstairs gets a last note, whichever way the loop runs" {
   var summer = Summer(1, plans.parse("loop Milo Elio\nloop Elio Ines Ada"))
   summer.post(:milo, :cleo)
-  expect summer.end().map(got => got.receiver) == [:ada]
+  expect summer.end(keeper: none).map(got => got.receiver) == [:ada]
 }
 
 test "a pigeon's last note goes to its addressee, though no loops join them" {
   var summer = Summer(1, plans.parse("loop Ada Bruno"))
   summer.post(:ada, :milo)
   summer.yard.snatch(1, 0, 0)
-  expect summer.end().map(got => (got.receiver, got.by_pigeon)) == [(:milo, true)]
+  expect summer.end(keeper: none).map(got => (got.receiver, got.by_pigeon)) == [(:milo, true)]
 }
 
 type Days = Int where 0 <= it <= 40
@@ -465,7 +466,7 @@ test "with no pigeons, no tile reaches a sweetheart on another chain of loops" {
 
 test "whatever their temperament, the keeper takes to heart the notes that were meant for others" {
   keeper = each(Resident.bruno, :cleo, :dario, :ines, :nonna)
-  var summer = Summer(1)
+  var summer = usual_summer(1)
   summer.post(:ada, :elio)
   summer.post(:lupe, :milo)
   summer.yard.snatch(0, 3, 0)
@@ -476,12 +477,12 @@ test "whatever their temperament, the keeper takes to heart the notes that were 
   for slot, got in deliveries {
     expect summer.yard.wall(keeper).slots[slot] == got.note.tile
     expect summer.heart(keeper).fondness_for(got.supposed)
-      > Summer(1).heart(keeper).fondness_for(got.supposed)
+      > usual_summer(1).heart(keeper).fondness_for(got.supposed)
   }
 }
 
 test "once the keeper's wall is full, the rest are handed out as usual" {
-  var summer = Summer(1)
+  var summer = usual_summer(1)
   room = each(0..=3)
   summer.hand_over(:elio, :gilda, 28 - room)
   summer.post(:ada, :bruno)
@@ -493,7 +494,7 @@ test "once the keeper's wall is full, the rest are handed out as usual" {
 }
 
 test "the keeper isn't given their own note, from a loop or a beak, but keeps those after it" {
-  var summer = Summer(1)
+  var summer = usual_summer(1)
   summer.post(:ada, :bruno)
   summer.post(:lupe, :milo)
   if each(false, true) { summer.yard.snatch(0, attic, 0) }

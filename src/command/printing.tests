@@ -6,6 +6,7 @@ import ../diary { diary_until }
 import ../gossip { Gossip }
 import ../main { frames_in, run_plan, saved_frame, with_tool }
 import ../picture
+import ../plans { Plan }
 import ../viewer { Hue }
 
 // What a run prints. The account's heading and rows have one space between their words.
@@ -53,7 +54,7 @@ test "the account says what the last frame shows" with scenarios {
 test "each piece of gossip has its own day, and the totals count every delivery" with scenarios {
   seed = each(1, 7)
   told = diary_until(seed, 30, 30 * 300).told
-  var talk = Gossip(), news = List<Text>()
+  var talk = Gossip(Plan.usual()), news = List<Text>()
   for (day, got) in told {
     if talk.hear(got) is some(sentence) { news.push("Day {day}: {sentence}") }
   }
@@ -77,7 +78,7 @@ test "each saved frame shows its own moment, under the date and the latest gossi
     expect run_command("--seed 2 --days 14 --from-day 12 --frames 3").exit_code == 0
     for frame, (ticks, date) in [(3300, "Day 12"), (3750, "Day 13"), (4200, "Day 14")] {
       plain = diary_until(2, 14, ticks)
-      var talk = Gossip()
+      var talk = Gossip(Plan.usual())
       latest = plain.told.filter_map(((_, got)) => talk.hear(got)).last() else panic("no gossip")
       caption = if frame == 2 { talk.last_word() } else { latest }
       is_same =

@@ -4,7 +4,7 @@ part of summer
 // On the last evening the loops are cleared by hand, so that every tile is in a wall, and the
 // washing is hauled back into the sun. Returns those last deliveries. A summer isn't told of the
 // keeper until now, so they can't change how it goes.
-pub fn Summer.end(edit self, keeper: Resident? = none) -> List<Delivery> {
+pub fn Summer.end(edit self, keeper: Resident?) -> List<Delivery> {
   claim every tile: Tile {
     @yard.walls.sum(wall => wall.copies(tile)) == (old @yard).copies(tile)
   }
