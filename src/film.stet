@@ -112,20 +112,3 @@ pub fn Film.day(self) -> Int { min(@season.tick / ticks_per_day + 1, Int(@schedu
 
 // From 0 on the first morning to 1 on the last evening.
 pub fn Film.progress(self) -> F64 { F64(@season.tick) / F64(@schedule.last_tick()) }
-
-// The names have as many digits as the last one needs, so that they sort in order.
-pub fn Schedule.file_name(self, frame: Int) -> Text {
-  digits = max("{@frames - 1}".size, 4)
-  "frame-{frame.zero_pad(digits)}.ppm"
-}
-
-// Returns none unless a file's name looks like a frame's.
-pub fn frame_number(name: Str) -> Int? {
-  name.strip_prefix("frame-")?.strip_suffix(".ppm")?.parse_digits(10)
-}
-
-// Says whether a file looks like a frame, but isn't one that this schedule would replace.
-pub fn Schedule.is_stray_frame(self, name: Str) -> Bool {
-  frame = frame_number(name) else return false
-  frame >= @frames or name != @file_name(frame)
-}

@@ -10,8 +10,6 @@ fn ticks(schedule: Schedule) -> List<Int> {
 expect ticks(Schedule { days: 2, from_day: 1, frames: 4 }) == [0, 200, 400, 600]
 expect ticks(Schedule { days: 2, from_day: 2, frames: 3 }) == [300, 450, 600]
 expect ticks(Schedule { days: 2, from_day: 1, frames: 1 }) == [600]
-expect Schedule { days: 1, from_day: 1, frames: 10_000 }.file_name(7) == "frame-0007.ppm"
-expect Schedule { days: 1, from_day: 1, frames: 10_001 }.file_name(7) == "frame-00007.ppm"
 
 fn story(seed: Int, frames: Count) -> List<(Int, Delivery)> {
   var film = Film(seed, Schedule { days: 2, from_day: 1, frames }, Plan.usual())
@@ -51,13 +49,6 @@ test "each frame stops the same summer, and each delivery has the day that it wa
     expect film.season.yard == plain.season.yard and film.season.hearts == plain.season.hearts
     expect film.day() == if frame == frames - 1 { days } else { from_day + into / 300 }
   }
-}
-
-test "a stray is any frame that wouldn't be replaced" {
-  schedule = Schedule { days: 1, from_day: 1, frames: 3 }
-  names = ["frame-0002.ppm", "frame-0003.ppm", "frame-00001.ppm", "frame-0009.png", "frame-x.ppm"]
-  expect names.filter(name => schedule.is_stray_frame(name))
-    == ["frame-0003.ppm", "frame-00001.ppm"]
 }
 
 test "a keeper changes nothing until the last evening" (seed: Int, keeper: Resident, days: Days) {
