@@ -1,4 +1,5 @@
 // Paints one frame of the summer, from the back to the front.
+import ./birds
 import ./canvas { Canvas, blend, point, white }
 import ./cast { House, Resident }
 import ./houses
@@ -20,14 +21,18 @@ pub fn paint(season: Summer, progress: F64, date: Str, caption: Str) -> Canvas {
   }
 
   for owner in Resident.all { people.paint_balcony(edit canvas, season, owner) }
+  people.paint_daydreams(edit canvas, season)
   ropes.paint(edit canvas, season.yard, season.tick)
 
-  // Washing may hide a sweetheart as it passes, but not by having its sunny spot there.
+  // Thought bubbles are behind the washing, which may hide one as it passes. But a garment whose
+  // sunny spot is at a balcony would hide one for most of the summer, and in the last frame. So
+  // then they're painted again, in front. The first coat still counts, since it shows through their
+  // soft edges.
   if season.yard.rig.washing.any(item => item.is_at_balcony()) {
-    for owner in Resident.all { people.paint_daydream(edit canvas, season, owner) }
+    people.paint_daydreams(edit canvas, season)
   }
 
-  for bird in 0..season.flights.size { people.paint_pigeon(edit canvas, season, bird) }
+  for bird in 0..season.flights.size { birds.paint_pigeon(edit canvas, season, bird) }
   paint_caption(edit canvas, date, caption)
   canvas
 }

@@ -249,13 +249,13 @@ test "each pigeon starts and ends in its own place on a roof" {
   ticks = each(0, 4000)
   var season = summer_after(1, ticks, plans.parse("pigeons {count}"))
   if ticks > 0 { _ = season.end(keeper: none) }
-  var birds = List<Point>()
+  var perched = List<Point>()
   for neck in viewer.pigeon_necks(paint(season, 0.5, "", "")) {
-    if birds.all(bird => (bird - neck).length() > 40.0) { birds.push(neck) }
+    if perched.all(bird => (bird - neck).length() > 40.0) { perched.push(neck) }
   }
 
-  expect birds.size == count
-  expect birds.all(bird => 30.0 < bird.y < 50.0 and 120.0 < min(bird.x, 1280.0 - bird.x) < 330.0)
+  expect perched.size == count
+  expect perched.all(bird => 30.0 < bird.y < 50.0 and 120.0 < min(bird.x, 1280.0 - bird.x) < 330.0)
 }
 
 test "whatever the plan, no wall is hidden, and the last frame shows all 3,840 tiles" (
@@ -281,7 +281,7 @@ test "no pigeon crosses a wall on its way to or from the back of a roof" {
   var season = Summer(1, plans.parse(samples.crowded)), trails = Canvas(width, height)
   for _ in 0..20 * summer.ticks_per_day {
     _ = season.step()
-    for bird in 0..6 { people.paint_pigeon(edit trails, season, bird) }
+    for bird in 0..6 { birds.paint_pigeon(edit trails, season, bird) }
   }
 
   for y in 104..884 {
