@@ -21,6 +21,7 @@ pub const house_front = wall_back + wall_width + 10
 pub const balcony_front = house_front + 84
 
 pub const pulley_radius = 7.0
+pub const pulley_spacing = 24
 pub const eaves = 104
 pub const ground = 966
 
@@ -49,26 +50,38 @@ pub fn balcony_floor(owner: Resident) -> Int { storey_top(owner.storey) + wall_h
 // A balcony's pulleys are on one post, in the order of their loops.
 pub fn pulley(rig: Rigging, owner: Resident, loop_id: LoopId) -> Point {
   below = rig.loops_of(owner).count(other => other > loop_id)
-  house_point(owner.house, balcony_front, balcony_floor(owner) - 52 - 24 * below)
+  house_point(owner.house, balcony_front, balcony_floor(owner) - 52 - pulley_spacing * below)
 }
 
-// Returns how much lower the east end is than the west, of the span that leads up to a spot.
-pub fn fall_at(rig: Rigging, loop_id: LoopId, spot: Int) -> F64 {
+// The stretch of a loop from one pulley to the next.
+data Span { first_spot: Int, from: Point, to: Point }
+
+// A pulley's own spot is in two spans, and at the same point in both. This gives it the one that
+// leads up to it, since a garment there is slanted to follow the rope from the spot before.
+fn span_at(rig: Rigging, loop_id: LoopId, spot: Int) -> Span {
+  stops = rig.stops(loop_id)
   stop = max(spot - 1, 0) / spots_per_span
-  run = pulley(rig, rig.stops(loop_id)[stop + 1], loop_id)
-    - pulley(rig, rig.stops(loop_id)[stop], loop_id)
+  Span {
+    first_spot: stop * spots_per_span,
+    from: pulley(rig, stops[stop], loop_id),
+    to: pulley(rig, stops[stop + 1], loop_id),
+  }
+}
+
+// Returns how much lower the east end of a spot's span is than the west.
+pub fn fall_at(rig: Rigging, loop_id: LoopId, spot: Int) -> F64 {
+  span = span_at(rig, loop_id, spot)
+  run = span.to - span.from
   if run.x > 0.0 { run.y } else { -run.y }
 }
 
 // Returns where a place on a loop is. The rope sags a little between its pulleys.
 pub fn on_rope(rig: Rigging, loop_id: LoopId, place: Place) -> Point {
-  stops = rig.stops(loop_id)
-  stop = min(place.spot / spots_per_span, stops.size - 2)
-  share = F64(place.spot - stop * spots_per_span) / F64(spots_per_span)
+  span = span_at(rig, loop_id, place.spot)
+  share = F64(place.spot - span.first_spot) / F64(spots_per_span)
   sag = 56.0 * share * (1.0 - share)
   offset = if place.strand is :upper { -pulley_radius } else { pulley_radius }
-  pulley(rig, stops[stop], loop_id).mix(pulley(rig, stops[stop + 1], loop_id), share)
-    + point(0.0, sag + offset)
+  span.from.mix(span.to, share) + point(0.0, sag + offset)
 }
 
 test "both strands touch the pulley of every balcony that a loop serves" {

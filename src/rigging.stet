@@ -7,7 +7,7 @@ import ./mistake { Mistake }
 pub const spots_per_span = 16
 
 const most_loops = 6
-const most_loops_at_balcony = 3
+pub const most_loops_at_balcony = 3
 const most_garments_on_loop = 3
 
 // A loop is known by its index in the rigging.

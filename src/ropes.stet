@@ -3,7 +3,7 @@ import ./canvas { Canvas, Color, Point, blend, point, white }
 import ./cast { Resident }
 import ./courtyard { Courtyard }
 import ./houses
-import ./layout { on_rope, pulley_radius }
+import ./layout { on_rope, pulley_radius, pulley_spacing, storey_height }
 import ./loops { Garment, Place, Strand }
 import ./rigging { LoopId, Rigging }
 import ./wall { Tile }
@@ -71,13 +71,17 @@ fn paint_peg(edit canvas: Canvas, at: Point) {
   canvas.stroke(at - point(0.0, 3.0), at + point(0.0, 4.0), 2.5, peg_wood)
 }
 
+// The steepest span between balconies that are one storey apart goes from the top pulley of the
+// upper to the bottom pulley of the lower.
+const to_next_storey = storey_height + (rigging.most_loops_at_balcony - 1) * pulley_spacing
+
 // A garment that's pegged straight to a rope is slanted with it. These are the most that a span may
 // rise and fall toward the east, in pixels, and leave it in about the shape that it has on its
 // owner's usual loops. The socks point east, so a fall stretches them more than a rise.
-table steepest(garment: Garment) -> (F64, F64) {
-  :sheet or :dress      => (180.0, 180.0)
-  :shirt or :underpants => (396.0, 396.0)
-  :socks                => (396.0, 264.0)
+table steepest(garment: Garment) -> (Int, Int) {
+  :sheet or :dress      => (to_next_storey, to_next_storey)
+  :shirt or :underpants => (3 * storey_height, 3 * storey_height)
+  :socks                => (3 * storey_height, 2 * storey_height)
 }
 
 // A garment is drawn flat, with x along its top and y down from it. This hangs it in the breeze. On
@@ -88,7 +92,7 @@ fn Cloth.new(rig: Rigging, loop_id: LoopId, garment: Garment, place: Place, tick
   anchor = on_rope(rig, loop_id, place)
   breeze = 0.1 * (F64(tick) * 0.23 + anchor.y / 90.0).sin()
   (most_rise, most_fall) = steepest(garment)
-  if not (-most_rise <= layout.fall_at(rig, loop_id, place.spot) <= most_fall) {
+  if not (F64(-most_rise) <= layout.fall_at(rig, loop_id, place.spot) <= F64(most_fall)) {
     return Cloth { anchor: anchor + point(0.0, 14.0), slope: 0.0, breeze, hook: anchor }
   }
 
