@@ -1,5 +1,7 @@
 import codec
 import sha256
+import ./cast { Resident }
+import ./loops { Garment }
 import ./plans
 import ./samples { usual_loops }
 import ./viewer
@@ -107,7 +109,7 @@ fn hung_alone(loops: [List<Resident>], garment: Garment, place: Place) -> (Canva
   var rig = rigging.bare
   for stops in loops { rig.add_loop(stops) }
   var frame = Canvas(layout.width, layout.height)
-  paint_garment(edit frame, garment, Cloth(rig, 0, garment, place, place.spot))
+  garments.paint(edit frame, garment, rig, 0, place, place.spot)
   (frame, rig)
 }
 
@@ -117,7 +119,7 @@ fn usual_shapes(garment: Garment) -> List<viewer.Shape> {
     List.filled_by(49, spot => {
       var frame = Canvas(layout.width, layout.height)
       place = Place { strand: :upper, spot }
-      paint_garment(edit frame, garment, Cloth(rigging.usual, loop_id, garment, place, 14 * spot))
+      garments.paint(edit frame, garment, rigging.usual, loop_id, place, 14 * spot)
       viewer.shape_of(frame, garment)
     })
   })
@@ -166,11 +168,7 @@ test "on the usual ropes, every garment looks as it always did" {
   var frame = Canvas(layout.width, layout.height)
   for loop_id in rigging.usual.loops_of(garment.owner) {
     for peg in 0..98 {
-      paint_garment(
-        edit frame,
-        garment,
-        Cloth(rigging.usual, loop_id, garment, after_hauls(peg, 0), peg),
-      )
+      garments.paint(edit frame, garment, rigging.usual, loop_id, after_hauls(peg, 0), peg)
     }
   }
 
