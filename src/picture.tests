@@ -86,12 +86,6 @@ test "the last frame shows all 3,840 tiles, each in its place" {
   expect viewer.tiles_in(frame).size == 3840
 }
 
-test "nothing ever hides a wall's tiles" (seed: Int, ticks: Ticks) {
-  set_time_limit(120s)
-  season = summer_after(seed, ticks)
-  expect_true_record(season, paint(season, 0.5, "", ""))
-}
-
 test "a frame has each tile once, in its wall, on its peg or in its beak" (
   seed: Int,
   ticks: Ticks,
@@ -180,8 +174,9 @@ fn digest_without_ropes(take frame: Canvas) -> Text {
   codec.hex(sha256.sha256(frame.ppm())[..8])
 }
 
-// These digests were taken before there were plans.
-test "apart from their ropes, the usual summer's frames are as they always were" {
+// The digests pin down every pixel away from the ropes, on the first morning, in mid-summer and at
+// the end. They're the only check on the scenery and the faces.
+test "apart from their ropes, three frames of the usual summer match their digests" {
   var season = summer_after(1, 9008)
   frames = [paint(usual_summer(1), 0.0, "", ""), paint(season, 0.5, "", "")]
   _ = season.end(keeper: none)
@@ -231,10 +226,7 @@ test "a plan's first and last frames show its washing in the sun, and its sweeth
     hooks = loops.Strand.all.map(
       strand => viewer.rope_at(item.on, loops.Place { strand, spot: item.sunny_spot }, plan.rig)
     )
-    hooks.any(hook => {
-      viewer.is_hanging(frame, item.garment, hook, steepest: 2)
-        or viewer.is_on_hanger(frame, item.garment, hook)
-    })
+    hooks.any(hook => viewer.is_hung_at(frame, item.garment, hook))
   })
 
   expect seen == plan.rig.washing

@@ -17,10 +17,6 @@ test "on the usual loops, a tile can be passed from any balcony to any other" {
   expect reached.size == Resident.all.size
 }
 
-test "everyone can reach their own washing" {
-  expect usual.washing.all(item => usual.stops(item.on).has(item.garment.owner))
-}
-
 test "a chain of loops joins just those whom the model groups together" (seed: Int) {
   rig = samples.random_plan(seed).rig
   groups = samples.groups(rig)

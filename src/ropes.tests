@@ -146,17 +146,16 @@ test "on any rope, a garment hangs clear of the walls, in as good a shape as on 
         (frame, rig) = hung_alone([[west, east]] + later, garment, place)
         shape = viewer.shape_of(frame, garment)
         expect 10 * shape.area >= 9 * least_area and shape.spread <= 1.1 * most_spread
-        hook = viewer.rope_at(0, place, rig)
-        expect viewer.is_hanging(frame, garment, hook, steepest: 2)
-          or viewer.is_on_hanger(frame, garment, hook)
+        expect viewer.is_hung_at(frame, garment, viewer.rope_at(0, place, rig))
         expect not viewer.has_paint_on_walls(frame)
       }
     }
   }
 }
 
-// These digests were taken before steep ropes were treated any differently.
-test "on the usual ropes, every garment looks as it always did" {
+// Each digest is of a garment painted at every place on its owner's usual loops. It pins down the
+// garment's cut, colors and slant there, and that none of those ropes puts it on a hanger.
+test "on the usual ropes, every garment matches its digest" {
   (garment, digest) = each(
     (Garment.sheet, "306943018cf51c62"),
     (:underpants, "430b5889ff94bce7"),

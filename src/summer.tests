@@ -15,6 +15,14 @@ fn Summer.work_for(edit self, loop_id: LoopId, ticks: Int) -> List<Delivery> {
   deliveries
 }
 
+// Moves tiles straight from one wall to another, which nobody takes to heart.
+fn Summer.hand_over(edit self, from: Resident, to: Resident, count: Int) {
+  for slot in 100..100 + count {
+    @yard.send(from, slot, to, attic, 0)
+    _ = @yard.receive(to, :peg(attic, 0))
+  }
+}
+
 test "Ada hauls her note to Bruno, and so delivers his to Cleo, who thinks it's from Ada" {
   var summer = usual_summer(1)
   summer.post(:ada, :bruno)
@@ -37,22 +45,10 @@ test "a note that arrives beside the underpants is put down to the uncle" {
 
 test "a note stays on the loop if the wall it reaches is full" {
   var summer = usual_summer(1)
-  for slot in 100..128 {
-    summer.yard.send(:ada, slot, :bruno, attic, 0)
-    _ = summer.yard.receive(:bruno, :peg(attic, 0))
-  }
-
+  summer.hand_over(:ada, :bruno, 28)
   summer.post(:ada, :bruno)
   expect summer.work_for(attic, 100).is_empty()
   expect summer.yard.loop(attic).pegs[0] is :note(_)
-}
-
-// Moves tiles straight from one wall to another, which nobody takes to heart.
-fn Summer.hand_over(edit self, from: Resident, to: Resident, count: Int) {
-  for slot in 100..100 + count {
-    @yard.send(from, slot, to, attic, 0)
-    _ = @yard.receive(to, :peg(attic, 0))
-  }
 }
 
 table stretch_of(resident: Resident) -> Int {
@@ -249,11 +245,7 @@ test "on the last evening, all the washing is hauled back into the sun, however 
 
 test "a last note for a full wall goes across the way" {
   var summer = usual_summer(1)
-  for slot in 100..128 {
-    summer.yard.send(:ada, slot, :cleo, attic, 0)
-    _ = summer.yard.receive(:cleo, :peg(attic, 0))
-  }
-
+  summer.hand_over(:ada, :cleo, 28)
   summer.post(:ada, :cleo)
   summer.post(:lupe, :milo)
   expect summer.end(keeper: none).map(got => got.receiver) == [:dario, :milo]

@@ -116,7 +116,7 @@ table cut_of(garment: Garment) -> Cut {
 
 // Says whether the garment hangs from the rope at a point, by a peg on either side of it.
 // `steepest` is the greatest slope to try. No usual rope with washing needs more than 1.
-pub fn is_hanging(frame: Canvas, garment: Garment, at: Point, steepest: Int = 1) -> Bool {
+fn is_hanging(frame: Canvas, garment: Garment, at: Point, steepest: Int = 1) -> Bool {
   Cut { pegs, patch, cloth } = cut_of(garment)
   for rise in -steepest * pegs..=steepest * pegs {
     reach = point(F64(pegs), F64(rise))
@@ -132,8 +132,14 @@ pub fn is_hanging(frame: Canvas, garment: Garment, at: Point, steepest: Int = 1)
 }
 
 // Says whether the garment hangs level, from a hanger that's pegged to the rope at a point.
-pub fn is_on_hanger(frame: Canvas, garment: Garment, at: Point) -> Bool {
+fn is_on_hanger(frame: Canvas, garment: Garment, at: Point) -> Bool {
   color_at(frame, at) == 0xc98d4b and is_hanging(frame, garment, at + point(0.0, 14.0), steepest: 0)
+}
+
+// Says whether the garment is on a rope of any slope at a point, either by its own pegs or on a
+// hanger.
+pub fn is_hung_at(frame: Canvas, garment: Garment, at: Point) -> Bool {
+  is_hanging(frame, garment, at, steepest: 2) or is_on_hanger(frame, garment, at)
 }
 
 // `area` counts the pixels of a garment's main color, and `spread` is their mean squared distance

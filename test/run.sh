@@ -38,13 +38,15 @@ cmp frames/frame-0030.ppm alone/frame-0000.ppm
 census decade/frame-0000.ppm > last
 cmp first last
 
-# Each seed prints what it did before there were plans, but for how romances are explained.
+# These checksums pin down all that the usual plan prints: for seed 1, for ten years of seed -5, and
+# for seeds 2 to 21. Any change to what people do, or to the order of the random draws, shows here.
 for seed in $(seq 2 21); do "$PROGRAM" --seed "$seed" --frames 1 --out alone; done > stories
 test "$(cksum < story)" = "214260766 2442"
 test "$(cksum < story-decade)" = "2168676035 19453"
 test "$(cksum < stories)" = "4207466655 51138"
 
-# Summers with a pigeon go as they did before jams were cleared, even on the loops that jammed most.
+# With a pigeon, the residents leave jams to it. This checksum pins down twenty such summers, on two
+# short loops that jam easily. It covers all that they print but how each romance began.
 for stops in 'Ada Bruno Cleo' 'Ada Gilda'; do
   printf 'loop %s\npigeons 1\n' "$stops" > short
   for seed in $(seq 1 10); do "$PROGRAM" --plan short --seed "$seed" --days 400 --frames 1 --out alone; done
